@@ -1,0 +1,102 @@
+const required = """
+  column-width 120
+  column-lines 42
+  space 1.5
+  sheet 620 x 2
+  margin 25
+  gutter 40
+  columns-per-sheet 3 to 8
+  """
+
+test "reads every setting" {
+  file = """
+    # A comment
+    {required}
+    sheet 500.5
+    letter ו 1.25
+    letter ה 3 to 7.5
+    unstretched הוה
+    gap פ line-end 27
+    gap פ blank-lines 1
+    gap ס inside 27
+    gap ס indent 28
+    columns-begin-with ו
+    end-on-last-line
+    """
+  expect read(file) == Rules {
+    column: Column { width: 12_000, lines: 42 },
+    space: 150,
+    letters: Map.of_pairs([
+      ("ו", Letter { text: "ו", width: 125, allowance: 0 }),
+      ("ה", Letter { text: "ה", width: 300, allowance: 450 }),
+    ]),
+    unstretched: ["הוה"],
+    gaps: Map.of_pairs([
+      ("פ", Gap { name: "פ", forms: [:line_end(2700), :blank_lines(1)] }),
+      ("ס", Gap { name: "ס", forms: [:inside(2700), :indent(2800)] }),
+    ]),
+    opening_letter: "ו",
+    must_end_on_last_line: true,
+    parchment: Parchment {
+      sheets: [62_000, 62_000, 50_050],
+      margin: 2500,
+      gutter: 4000,
+      fewest_columns: 3,
+      most_columns: 8,
+    },
+  }
+}
+
+test "no custom applies unless it's asked for" {
+  expect read(required).opening_letter is none and not read(required).must_end_on_last_line
+}
+
+fn complaint(file: Str) -> Text {
+  _ = read(file) catch mistake {
+    return if mistake.line is some(line) { "{line}: {mistake.message}" } else { mistake.message }
+  }
+
+  "accepted"
+}
+
+test "a mistake is named with its line" {
+  expect complaint("\nwidth 3") == "2: there's no setting called 'width'"
+  expect complaint("space 1\nspace 2") == "2: space is already set"
+  expect complaint("space 0") == "1: this width can't be 0"
+  expect complaint("space 1,5")
+    == "1: '1,5' isn't millimeters from 0 to 100000, with at most two decimal places"
+  expect complaint("column-lines 0") == "1: '0' isn't a whole number from 1 to 1000"
+  expect complaint("letter a") == "1: letter takes LETTER MM [to MM]"
+  expect complaint("letter ab 1") == "1: 'ab' isn't one letter"
+  expect complaint("letter # 1") == "1: '#' has another use in the text"
+  expect complaint("letter a 2 to 1.99") == "1: the limit for 'a' is less than its width"
+  expect complaint("letter a 1\nletter a 2") == "2: 'a' is already measured"
+  expect complaint("gap head inside 1") == "1: \{head} marks a column's head, and not a gap"
+  expect complaint("columns-per-sheet 4 to 3") == "1: 4 is more than 3"
+  expect complaint("columns-per-sheet 3 to 3\nx") == "2: there's no setting called 'x'"
+}
+
+test "a gap has each form at most once" {
+  form = each("inside", "line-end", "indent", "blank-lines")
+  expect complaint("gap s {form} 1\ngap s {form} 2") == "2: the gap 's' already has this form"
+}
+
+test "each required setting is missed" {
+  lines = required.lines()
+  left_out = lines[each(0..7)]
+  file = lines.filter(line => line != left_out).join("\n")
+  expect complaint(file).starts_with("a setting is missing: {left_out.cut(' ').0} ")
+}
+
+test "a rule can only name measured letters" {
+  expect complaint("{required}\nletter a 1\nunstretched ab")
+    == "unstretched has 'b', which isn't measured"
+  expect complaint("{required}\nletter a 1\ncolumns-begin-with aa")
+    == "columns-begin-with takes one measured letter"
+}
+
+test "a damaged file is read or refused, and never crashes" (position: u16, new_byte: u8) {
+  var file = copy "{required}\nletter a 1 to 2\ngap s inside 3".bytes
+  file[Int(position) % file.size] = new_byte
+  _ = complaint(file.utf8_lossy())
+}
