@@ -1,14 +1,15 @@
-// scribe RULES
+// scribe RULES TEXT
 import cli
 import io
 import system
+import ./passage
 import ./rules_file
 import ./source { Mistake }
 
-// Checks a scribe's rules.
-data Options { rules: cli.File }
+// Checks a scribe's rules and text.
+data Options { rules: cli.File, text: cli.File }
 
-Options is cli.Cli { rules as "RULES" }
+Options is cli.Cli { rules as "RULES", text as "TEXT" }
 
 // Why a run ended without a whole guide.
 type Failure { exit_code: u8, message: Text }
@@ -25,7 +26,10 @@ fn load<T: Owned>(file: cli.File, parse: fn(Str) -> T fails Mistake) -> T {
   }
 }
 
-fn run(options: Options) { _ = load(options.rules, rules_file.read) }
+fn run(options: Options) {
+  rules = load(options.rules, rules_file.read)
+  _ = load(options.text, file => passage.read(file, rules))
+}
 
 fn main() -> u8 {
   options = cli.read<Options>("scribe") catch e { return cli.report(e) }

@@ -1,5 +1,6 @@
 // These tests run the real main on a simulated machine.
 import server/scenarios { CommandResult, run_command, write_file }
+import ./fixtures { rules_text }
 
 fn with_tool(scene: fn()) { scenarios.run(main, autostart: false, scene) }
 
@@ -9,10 +10,13 @@ fn bad_input(message: Str) -> CommandResult {
 
 test "a file that can't be used is named" with scenarios {
   with_tool(() => {
-    expect run_command("rules") == bad_input("rules: no such file or folder")
+    expect run_command("rules text") == bad_input("rules: no such file or folder")
     write_file("rules", "\nspace 0")
-    expect run_command("rules") == bad_input("rules, line 2: this width can't be 0")
+    expect run_command("rules text") == bad_input("rules, line 2: this width can't be 0")
     write_file("rules", "")
-    expect run_command("rules") == bad_input("rules: a setting is missing: column-width MM")
+    expect run_command("rules text") == bad_input("rules: a setting is missing: column-width MM")
+    write_file("rules", rules_text(10, 2))
+    write_file("text", "a \{s} b")
+    expect run_command("rules text") == bad_input("text, line 1: the rules have no gap called \{s}")
   })
 }
