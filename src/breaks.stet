@@ -1,0 +1,78 @@
+// The places where a line may end, given where it starts, and what each choice costs.
+import ./length { Length }
+import ./line { least_blank_after }
+import ./passage { Word }
+import ./rules { Form, Gap, Rules }
+
+// A line starts at a word, after a gap of at least `indent` if that isn't 0.
+pub data Start { word: Size, indent: Length = 0 }
+
+pub type Ending =
+  | flush      // at the column's edge
+  | gap(Form)  // at a section gap, in any form but `inside`
+  | last       // at the end of the text
+
+// Less is better, and fewer fallback forms come before evenness. Squaring each line's widening
+// makes two slightly loose lines cheaper than one very loose one.
+pub data Cost { fallbacks: Int = 0, unevenness: i128 = 0 }
+
+pub Cost is Ordered
+
+pub fn Cost.plus(self, other: Cost) -> Cost {
+  Cost { fallbacks: @fallbacks + other.fallbacks, unevenness: @unevenness + other.unevenness }
+}
+
+// A line that holds the words from `start` up to, but not including, `end`.
+pub data Break { start: Start, end: Size, ending: Ending, cost: Cost }
+
+pub fn Break.next_start(self) -> Start {
+  Start { word: @end, indent: if @ending is :gap(:indent(width)) { width } else { 0 } }
+}
+
+pub fn Break.blank_lines(self) -> Int {
+  if @ending is :gap(:blank_lines(count)) { count } else { 0 }
+}
+
+// The least blank at the line's end, or none if it has to reach the edge.
+pub fn Ending.tail(self) -> Length? {
+  match self {
+    :flush => none
+    :gap(:line_end(width)) => width
+    :gap(:inside(_) | :indent(_) | :blank_lines(_)) | :last => 0
+  }
+}
+
+// Lists every line that can be written from `start`. None of them runs on past a column's head.
+pub fn lines_from(start: Start, words: [Word], rules: Rules) -> List<Break> {
+  var found = List<Break>(), spare = rules.column.width - start.indent
+  var allowance = 0, has_gap = start.indent > 0, fallbacks = 0
+  for at in start.word..words.size {
+    word = words[at]
+    spare -= word.width()
+    allowance += word.allowance()
+    if spare < 0 or (word.is_head and at > start.word) { break }
+
+    end = at + 1
+    if word.gap_after is some(gap) {
+      for form in gap.forms {
+        ending = Ending.gap(form)
+        if form is :inside(_) or spare < (ending.tail() else 0) { continue }
+        cost = Cost { fallbacks: fallbacks + if form == gap.forms[0] { 0 } else { 1 } }
+        found.push(Break { start, end, ending, cost })
+      }
+
+      has_gap = true
+      if gap.forms[0] is not :inside(_) { fallbacks += 1 }
+    } else if end == words.size {
+      found.push(Break { start, end, ending: :last, cost: Cost { fallbacks } })
+    } else if has_gap or spare <= allowance {
+      widening: i128 = if has_gap { 0 } else { spare }
+      cost = Cost { fallbacks, unevenness: widening * widening }
+      found.push(Break { start, end, ending: :flush, cost })
+    }
+
+    spare -= least_blank_after(word, rules) else break
+  }
+
+  found
+}

@@ -1,0 +1,70 @@
+import ./fixtures { small_rules, words_of }
+import ./line
+
+const gaps = """
+  gap p line-end 3
+  gap p blank-lines 2
+  gap s inside 3
+  gap s indent 2
+  gap f line-end 1
+  gap f inside 1
+  """
+
+fn choices(text: Str, width: Int, indent: Length = 0) -> List<(Int, Ending, Cost)> {
+  rules = small_rules(width, 5, gaps)
+  lines_from(Start { word: 0, indent }, words_of(text, rules), rules)
+    .map(each => (Int(each.end), each.ending, each.cost))
+}
+
+test "a full line costs the square of its widening" {
+  expect choices("W W a b a", 6)
+    == [(2, :flush, Cost { unevenness: 90_000 }), (3, :flush, Cost { unevenness: 10_000 })]
+}
+
+test "the last line may be short" { expect choices("a b", 9) == [(2, :last, Cost {})] }
+
+test "a line stops before a head" {
+  expect choices("\{head} W \{head} a", 4) == [(1, :flush, Cost { unevenness: 90_000 })]
+}
+
+test "a line may end at a gap in each form that there's room for" {
+  blank_lines = (1, Ending.gap(:blank_lines(2)), Cost { fallbacks: 1 })
+  expect choices("aa \{p} b", 5) == [(1, :gap(:line_end(300)), Cost {}), blank_lines]
+  expect choices("aaa \{p} b", 5) == [blank_lines]
+}
+
+test "a gap inside a line makes up its width for free" {
+  expect choices("a \{s} b aaaa", 7)
+    == [(1, :gap(:indent(200)), Cost { fallbacks: 1 }), (2, :flush, Cost {})]
+  expect choices("a aaaa", 7, indent: 200) == [(1, :flush, Cost {})]
+}
+
+test "a gap inside a line can be the fallback" {
+  expect choices("a \{f} b", 3)
+    == [(1, :gap(:line_end(100)), Cost {}), (2, :last, Cost { fallbacks: 1 })]
+}
+
+table Piece | text: Str {
+  rigid     | "ab"
+  narrow    | "w"
+  wide      | "aW"
+  open      | "a \{p}"
+  closed    | "w \{s}"
+}
+
+type ColumnWidth = Int where 1 <= it <= 14
+
+test "every line that's offered can be written, with the widening that it was costed at" (
+  pieces: List<Piece>,
+  width: ColumnWidth,
+  is_indented: Bool,
+) {
+  rules = small_rules(width, 5, gaps)
+  words = words_of(pieces.map(piece => piece.text).join(" ") + " a", rules)
+  start = Start { word: 0, indent: if is_indented { 200 } else { 0 } }
+  for choice in lines_from(start, words, rules) {
+    written = line.write(words[..choice.end], start.indent, choice.ending.tail(), rules)
+      else panic("it was offered")
+    expect written.widening() * written.widening() == choice.cost.unevenness
+  }
+}
