@@ -42,6 +42,18 @@ pub fn Ending.tail(self) -> Length? {
   }
 }
 
+// The ways in which a line can start at a word.
+pub fn starts_at(word: Size, words: [Word]) -> List<Start> {
+  var starts: List<Start> = [Start { word }]
+  if word > 0 and words[word - 1].gap_after is some(gap) {
+    for form in gap.forms {
+      if form is :indent(indent) { starts.push(Start { word, indent }) }
+    }
+  }
+
+  starts
+}
+
 // Lists every line that can be written from `start`. None of them runs on past a column's head.
 pub fn lines_from(start: Start, words: [Word], rules: Rules) -> List<Break> {
   var found = List<Break>(), spare = rules.column.width - start.indent

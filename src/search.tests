@@ -1,0 +1,64 @@
+import ./fixtures { small_rules, words_of }
+
+// Shows a plan with / between its lines, > for an indent and - for a blank line.
+fn planned(text: Str, rules: Rules, most_columns: Int = 99) -> Text {
+  words = words_of(text, rules)
+  var lines = List<Text>()
+  for line in best_plan(words, rules, most_columns) {
+    indent = if line.start.indent > 0 { ">" } else { "" }
+    lines.push(indent + words[line.start.word..line.end].map(word => word.text()).join(" "))
+    lines.grow_by(line.blank_lines(), "-")
+  }
+
+  lines.join("/")
+}
+
+test "a tight line is given up to spare the next one" {
+  // Filling the first line would leave the second 4 mm short. This way each is 2 mm short.
+  expect planned("WWW W W WWW WWWWWWW", small_rules(7, 9)) == "WWW W/W WWW/WWWWWWW"
+}
+
+test "earlier lines are loosened to bring a word to the head of a column" {
+  expect planned("W W W W a", small_rules(5, 2)) == "W W W/W a"
+  expect planned("W W W W \{head} a", small_rules(5, 2)) == "W W/W W/a"
+  expect planned("W W W W W W \{head} a", small_rules(5, 3)) == "W W/W W/W W/a"
+  expect planned("W W W \{head} a", small_rules(5, 2)) fails NoPlan.stuck(2)
+}
+
+test "each column after the first opens with the custom's letter, or with a head" {
+  rules = small_rules(5, 1, "columns-begin-with v")
+  expect planned("W W v W W", rules) == "W W/v W W"
+  expect planned("W W \{head} a W W", rules) == "W W/a W W"
+  expect planned("W W a W W", rules) fails NoPlan.stuck(0)
+}
+
+test "the text can be made to end on a column's last line" {
+  expect planned("W W W W W W", small_rules(5, 3)) == "W W W/W W W"
+  expect planned("W W W W W", small_rules(5, 3, "end-on-last-line")) == "W W/W W/W"
+}
+
+test "a fallback form is used only if the usual one can't be, however uneven that is" {
+  rules = small_rules(5, 9, "gap p line-end 3\ngap p blank-lines 1")
+  expect planned("W W a \{p} b", rules) == "W W/a/b"
+  expect planned("a a a \{p} b", rules) == "a a a/-/b"
+}
+
+test "a gap can be an indent" {
+  rules = small_rules(5, 9, "gap s inside 3\ngap s indent 3")
+  expect planned("a \{s} b aa", rules) == "a b/aa"
+  expect planned("aa \{s} b aa", rules) == "aa/>b/aa"
+}
+
+test "blank lines may end a column, but never open one" {
+  text = "aaa aaa \{book} b"
+  expect planned(text, small_rules(3, 4, "gap book blank-lines 2")) == "aaa/aaa/-/-/b"
+  expect planned(text, small_rules(3, 3, "gap book blank-lines 2")) fails NoPlan.stuck(1)
+}
+
+test "a less even layout is taken if the best one needs too much parchment" {
+  rules = small_rules(5, 1, "gap p line-end 3\ngap p indent 1")
+  text = "W W a \{p} b"
+  expect planned(text, rules, most_columns: 3) == "W W/a/b"
+  expect planned(text, rules, most_columns: 2) == "W W a/>b"
+  expect planned(text, rules, most_columns: 1) fails NoPlan.too_long(2)
+}
