@@ -1,4 +1,6 @@
 import ./fixtures { small_rules, words_of }
+import ./model
+import ./rules_file
 
 // Shows a plan with / between its lines, > for an indent and - for a blank line.
 fn planned(text: Str, rules: Rules, most_columns: Int = 99) -> Text {
@@ -61,4 +63,42 @@ test "a less even layout is taken if the best one needs too much parchment" {
   expect planned(text, rules, most_columns: 3) == "W W/a/b"
   expect planned(text, rules, most_columns: 2) == "W W a/>b"
   expect planned(text, rules, most_columns: 1) fails NoPlan.too_long(2)
+}
+
+// Compares the search with the model, and says which way the case went.
+fn check_against_model(seed: Int, most_columns: Int) -> Text {
+  case = model.random_case(seed)
+  rules = rules_file.read(case.rules_file())
+  layouts = case.layouts()
+  shortest = layouts.map(layout => layout.columns).min() else {
+    expect planned(case.text_file(), rules, most_columns) fails NoPlan.stuck(_)
+    return "stuck"
+  }
+
+  fitting = layouts.filter(layout => layout.columns <= most_columns)
+  best = fitting.map(layout => (layout.fallbacks, layout.unevenness)).min() else {
+    _ = planned(case.text_file(), rules, most_columns) catch no_plan {
+      expect no_plan == :too_long(shortest)
+      return "too long"
+    }
+
+    panic("no layout fits")
+  }
+
+  picture = planned(case.text_file(), rules, most_columns)
+  expect fitting.any(layout => {
+    layout.picture == picture and (layout.fallbacks, layout.unevenness) == best
+  })
+
+  is_cramped = layouts.any(layout => (layout.fallbacks, layout.unevenness) < best)
+  if is_cramped { "cramped" } else { "best" }
+}
+
+test "finds the best layout that the model does, and fails only if it has none" {
+  set_time_limit(120s)
+  var outcomes = Map<Text, Int>()
+  for seed in 0..6000 { outcomes.increment(check_against_model(seed, 1 + seed % 5)) }
+
+  // Each way that a case can go has been tried.
+  expect outcomes.size == 4
 }

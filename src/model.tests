@@ -1,0 +1,127 @@
+// A slow model of the rules, which tries every way of breaking a short text. It works in whole
+// millimeters with the fixtures' letters, and uses nothing of the program's.
+import random
+import ./fixtures
+
+pub data GapForm { kind: Text, size: Int }
+pub data CaseWord { text: Text, is_head: Bool, gap: List<GapForm> }
+
+pub data Case {
+  width: Int,
+  lines: Int,
+  words: List<CaseWord>,
+  must_open_with_v: Bool,
+  must_end_on_last_line: Bool,
+}
+
+// `picture` has / between its lines, > for an indent and - for a blank line.
+pub data Layout { picture: Text, columns: Int, fallbacks: Int, unevenness: Int }
+
+const vocabulary: List<Text> = ["W", "W", "vW", "vW", "Ww", "v", "w", "aw", "a", "abW"]
+
+pub fn random_case(seed: Int) -> Case {
+  var rng = random.new(u64(seed)), words = List<CaseWord>()
+  count = 1 + rng.below(11)
+  for at in 0..count {
+    var gap = List<GapForm>()
+    if at < count - 1 and rng.below(6) == 0 {
+      var kinds: List<Text> = ["inside", "line-end", "indent", "blank-lines"]
+      rng.shuffle(edit kinds)
+      for kind in kinds[..1 + rng.below(3)] {
+        gap.push(GapForm { kind, size: 1 + rng.below(if kind == "blank-lines" { 2 } else { 5 }) })
+      }
+    }
+
+    text = vocabulary[rng.below(vocabulary.size)]
+    words.push(CaseWord { text, is_head: rng.below(12) == 0, gap })
+  }
+
+  Case {
+    width: 4 + rng.below(5),
+    lines: 1 + rng.below(3),
+    words,
+    must_open_with_v: rng.below(5) == 0,
+    must_end_on_last_line: rng.below(5) == 0,
+  }
+}
+
+// Word n is on line n + 1 of the file, and the gap after it is called gn.
+pub fn Case.text_file(self) -> Text {
+  var file = ""
+  for at, word in @words {
+    if word.is_head { file.add("\{head} ") }
+    file.add(if word.gap.is_empty() { "{word.text}\n" } else { "{word.text} \{g{at}}\n" })
+  }
+
+  file
+}
+
+pub fn Case.rules_file(self, parchment: Str = fixtures.plenty_of_parchment) -> Text {
+  var more = ""
+  for at, word in @words {
+    for form in word.gap { more.add("gap g{at} {form.kind} {form.size}\n") }
+  }
+
+  if @must_open_with_v { more.add("columns-begin-with v\n") }
+  if @must_end_on_last_line { more.add("end-on-last-line\n") }
+  fixtures.rules_text(@width, @lines, more, parchment)
+}
+
+// Tries one choice of what follows each word: "space", "break", "end" or a gap's form.
+fn Case.try_layout(self, joints: [GapForm]) -> Layout? {
+  var rows = List<Text>(), row = "", used = 0, slack = 0, has_blank = false
+  var starts_row = true, fallbacks = 0, unevenness = 0
+  for at, word in @words {
+    opens_column = starts_row and rows.size % @lines == 0
+    if word.is_head and not opens_column { return none }
+    if opens_column and @must_open_with_v and at > 0 {
+      if not (word.is_head or word.text.starts_with("v")) { return none }
+    }
+
+    row.add(word.text)
+    used += word.text.size
+    slack += word.text.count("w") + 3 * word.text.count("W")
+    joint = joints[at]
+    if word.gap.size > 0 and joint != word.gap[0] { fallbacks += 1 }
+    starts_row = joint.kind != "space" and joint.kind != "inside"
+    if not starts_row {
+      row.add(" ")
+      used += joint.size
+      if joint.kind == "inside" { has_blank = true }
+      continue
+    }
+
+    short_by = @width - used
+    if short_by < (if joint.kind == "line-end" { joint.size } else { 0 }) { return none }
+    if joint.kind == "break" and not has_blank {
+      if short_by > slack { return none }
+      unevenness += short_by * short_by
+    }
+
+    rows.push(row)
+    for _ in 0..(if joint.kind == "blank-lines" { joint.size } else { 0 }) {
+      if rows.size % @lines == 0 { return none }
+      rows.push("-")
+    }
+
+    has_blank = joint.kind == "indent"
+    row = if has_blank { ">" } else { "" }
+    used = if has_blank { joint.size } else { 0 }
+    slack = 0
+  }
+
+  if @must_end_on_last_line and rows.size % @lines != 0 { return none }
+  Layout { picture: rows.join("/"), columns: rows.size.ceil_div(@lines), fallbacks, unevenness }
+}
+
+// Every layout that keeps the rules, on any amount of parchment.
+pub fn Case.layouts(self) -> List<Layout> {
+  plain: List<GapForm> = [GapForm { kind: "space", size: 1 }, GapForm { kind: "break", size: 0 }]
+  var choices: List<List<GapForm>> = [[]]
+  for word in @words[..@words.size - 1] {
+    joints = if word.gap.is_empty() { plain } else { word.gap }
+    choices = choices.flat_map(chosen => joints.map(joint => chosen + [joint]))
+  }
+
+  choices.filter_map(chosen => @try_layout(chosen + [GapForm { kind: "end", size: 0 }]))
+}
