@@ -1,0 +1,73 @@
+// Groups the columns onto the scribe's sheets of parchment.
+import ./rules { Rules, Width }
+
+// `index` is the sheet's place among those that the rules list.
+pub data Sheet { index: Size, columns: Int }
+
+// The width that some columns take on a sheet, with their gutters and the sheet's margins.
+pub fn width_for(columns: Int, rules: Rules) -> Int {
+  columns * rules.column.width + (columns - 1) * rules.parchment.gutter + 2 * rules.parchment.margin
+}
+
+// The most columns that a sheet of this width may hold.
+fn room(width: Width, rules: Rules) -> Int {
+  claim 0 <= result <= rules.parchment.most_columns
+  claim every columns in 1..=result { width_for(columns, rules) <= width }
+
+  usable = width - 2 * rules.parchment.margin + rules.parchment.gutter
+  if usable < 0 { return 0 }
+  min(usable / (rules.column.width + rules.parchment.gutter), rules.parchment.most_columns)
+}
+
+// The most columns that all the parchment can hold. Only the scroll's last sheet may have fewer
+// than the usual number, so just one of the narrow sheets counts.
+pub fn capacity(rules: Rules) -> Int {
+  rooms = rules.parchment.sheets.map(width => room(width, rules))
+  fewest = rules.parchment.fewest_columns
+  rooms.filter(each => each >= fewest).sum() + (rooms.filter(each => each < fewest).max() else 0)
+}
+
+spec fn fits(sheet: Sheet, rules: Rules) -> Bool {
+  sheet.index < rules.parchment.sheets.size
+    and 1 <= sheet.columns <= rules.parchment.most_columns
+    and width_for(sheet.columns, rules) <= rules.parchment.sheets[sheet.index]
+}
+
+// Fills the sheets in the order that they're listed. Returns none if they can't hold the columns.
+pub fn group(columns: Size, rules: Rules) -> List<Sheet>? {
+  claim if result is some(used) { used.sum(sheet => sheet.columns) == columns }
+  claim if result is some(used) {
+    every sheet in used { fits(sheet, rules) }
+  }
+
+  claim if result is some(used) {
+    every at in 0..used.size - 1 { used[at].columns >= rules.parchment.fewest_columns }
+  }
+
+  claim if result is some(used) {
+    every a in 0..used.size {
+      every b in 0..a { used[a].index != used[b].index }
+    }
+  }
+
+  fewest = rules.parchment.fewest_columns
+  var used = List<Sheet>(), left = Int(columns)
+  for index, width in rules.parchment.sheets {
+    invariant every sheet in used {
+      sheet.index < index and room(rules.parchment.sheets[sheet.index], rules) >= fewest
+    }
+
+    most = room(width, rules)
+    if left == 0 or most < fewest { continue }
+    sheet = Sheet { index, columns: min(left, most) }
+    left -= sheet.columns
+    used.push(sheet)
+  }
+
+  if left > 0 {
+    index = try rules.parchment.sheets.find_where(width => left <= room(width, rules) < fewest)
+    used.push(Sheet { index, columns: left })
+  }
+
+  used
+}
