@@ -1,0 +1,28 @@
+import ./fixtures { small_rules, words_of }
+import ./model
+import ./passage
+import ./rules_file
+
+test "a draft has its rows and the sheets for them" {
+  parchment = "sheet 15 x 2\nmargin 2\ngutter 1\ncolumns-per-sheet 1 to 8"
+  rules = small_rules(5, 2, "gap k blank-lines 1", parchment)
+  draft = make(words_of("a \{k} aW W aaaaa aaaaa b", rules), rules)
+  expect draft.rows.map(row => row.line.words.size) == [1, 0, 2, 1, 1, 1]
+  expect draft.rows.map(row => row.line.blank_after) == [400, 500, 0, 0, 0, 400]
+  expect draft.sheets == [Sheet { index: 0, columns: 2 }, Sheet { index: 1, columns: 1 }]
+}
+
+test "every layout that's found can be written, and passes the audit" {
+  set_time_limit(120s)
+  for seed in 0..2000 {
+    case = model.random_case(seed)
+    rules = rules_file.read(case.rules_file())
+    draft = make(passage.read(case.text_file(), rules), rules) catch _ {
+      expect case.layouts().is_empty()
+      continue
+    }
+
+    written = draft.rows.flat_map(row => row.line.words.map(each => each.word.text()))
+    expect written == case.words.map(word => word.text)
+  }
+}
