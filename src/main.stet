@@ -1,13 +1,20 @@
 // scribe RULES TEXT
+//
+// Reads the scribe's two files, and prints a guide to the layout. README.md describes them.
 import cli
 import io
 import system
+import ./draft
+import ./guide
 import ./passage
 import ./rules_file
 import ./source { Mistake }
 
-// Checks a scribe's rules and text.
-data Options { rules: cli.File, text: cli.File }
+// Drafts the line and column breaks for a handwritten scroll.
+data Options {
+  rules: cli.File,  // your letter widths, traditions and parchment
+  text: cli.File,   // the passage, with its section gaps and column heads marked
+}
 
 Options is cli.Cli { rules as "RULES", text as "TEXT" }
 
@@ -28,7 +35,14 @@ fn load<T: Owned>(file: cli.File, parse: fn(Str) -> T fails Mistake) -> T {
 
 fn run(options: Options) {
   rules = load(options.rules, rules_file.read)
-  _ = load(options.text, file => passage.read(file, rules))
+  words = load(options.text, file => passage.read(file, rules))
+  layout = draft.make(words, rules) catch _ {
+    fail Failure { exit_code: 1, message: "no layout keeps the rules" }
+  }
+
+  io.with_stdout(add => add(guide.text(layout, rules))) catch e {
+    fail Failure { exit_code: 3, message: "the guide is incomplete: {e.text()}" }
+  }
 }
 
 fn main() -> u8 {

@@ -16,6 +16,16 @@ pub type Form =
   | indent(Width)       // at the start of the next line, wherever the last section ended
   | blank_lines(Count)  // whole lines, wherever the last section ended
 
+// The form's name in the rules file.
+pub fn Form.word(self) -> Str {
+  match self {
+    :inside(_) => "inside"
+    :line_end(_) => "line-end"
+    :indent(_) => "indent"
+    :blank_lines(_) => "blank-lines"
+  }
+}
+
 // A kind of section gap. Its first form is the usual one, and the others are fallbacks.
 pub data Gap { name: Text, forms: List<Form> }
 

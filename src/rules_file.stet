@@ -65,22 +65,13 @@ fn Reader.add_letter(edit self, text: Str, width: Width, widest: Width) {
   @letters[text] = Letter { text, width, allowance }
 }
 
-fn is_same_kind(a: Form, b: Form) -> Bool {
-  match a {
-    :inside(_) => b is :inside(_)
-    :line_end(_) => b is :line_end(_)
-    :indent(_) => b is :indent(_)
-    :blank_lines(_) => b is :blank_lines(_)
-  }
-}
-
 fn Reader.add_form(edit self, name: Str, form: Form) {
   if name == "head" {
     fail Problem { message: "\{head} marks a column's head, and not a gap" }
   }
 
   edit gap = @gaps.get_or_insert(name, Gap { name, forms: [] })
-  if gap.forms.any(other => is_same_kind(form, other)) {
+  if gap.forms.any(other => other.word() == form.word()) {
     fail Problem { message: "the gap '{name}' already has this form" }
   }
 

@@ -1,0 +1,56 @@
+# A sample scribe's rules. Lengths are in millimeters.
+
+# A real column has 42 lines or more. These are short, to suit the short sample text.
+column-width 130
+column-lines 12
+space 1.6
+
+# Each letter's width, and for those that may widen, the widest that it may be.
+letter א 3.6
+letter ב 3.3
+letter ג 2.3
+letter ד 3.3 to 7
+letter ה 3.3 to 7
+letter ו 1.6
+letter ז 2
+letter ח 3.3
+letter ט 3.6
+letter י 1.5
+letter כ 3.3
+letter ך 3.3
+letter ל 3.3 to 7
+letter מ 3.7
+letter ם 3.3
+letter נ 2.1
+letter ן 1.7
+letter ס 3.3
+letter ע 3.5
+letter פ 3.3
+letter ף 3.3
+letter צ 3.6
+letter ץ 3.3
+letter ק 3.3
+letter ר 3.3 to 7
+letter ש 4.4
+letter ת 3.3 to 7
+
+# No letter is widened in a word that contains one of these.
+unstretched אלהים
+unstretched יהוה
+
+# An open section, a closed one, and the break between books. Nine letters are 30 mm.
+gap פ line-end 30
+gap פ blank-lines 1
+gap ס inside 30
+gap ס indent 30
+gap book blank-lines 4
+
+# Two customs, which are off here.
+# columns-begin-with ו
+# end-on-last-line
+
+sheet 560 x 2
+sheet 720
+margin 25
+gutter 45
+columns-per-sheet 3 to 8

@@ -1,0 +1,142 @@
+// The draft as a guide for the scribe to read.
+import unicode
+import ./draft { Draft, Row }
+import ./length
+import ./line { Line }
+import ./rules { Form, Gap, Rules }
+import ./sheets
+
+const key = """
+  Lengths are in millimeters, and [9.00] is a blank of that width. "widen" is what a line's
+  letters gain in all, and "share" is how much of its allowance each of them uses.
+  """
+
+// The line's widening, if its letters have to fill it. A line with a gap is never widened, so it
+// says nothing about how tight the writing is.
+fn looseness(row: Row) -> Int? {
+  words = row.line.words
+  if row.ending != :flush or words[0].blank_before > 0 { return none }
+  if words.any(written => written.word.gap_after is not none) { return none }
+  row.line.widening()
+}
+
+fn gap_note(gap: Gap, is_used: fn(Form) -> Bool) -> Text {
+  at = gap.forms.find_where(is_used) else panic("a gap is written in one of its forms")
+  "\{{gap.name}} {gap.forms[at].word()}{if at > 0 { " (fallback)" } else { "" }}"
+}
+
+// The heads and gaps on a line.
+fn fixed_point_notes(row: Row) -> List<Text> {
+  var notes = List<Text>()
+  for at, written in row.line.words {
+    if written.word.is_head { notes.push("head") }
+    gap = written.word.gap_after else continue
+    is_last = at == row.line.words.size - 1
+    notes.push(gap_note(gap, form => if is_last {
+      row.ending == :gap(form)
+    } else {
+      form is :inside(_)
+    }))
+  }
+
+  notes
+}
+
+fn blank(width: Int) -> Text { "[{length.show(width)}]" }
+
+fn line_text(line: Line) -> Text {
+  var parts = List<Text>()
+  for at, written in line.words {
+    follows_gap = if at == 0 {
+      written.blank_before > 0
+    } else {
+      line.words[at - 1].word.gap_after is not none
+    }
+
+    if follows_gap { parts.push(blank(written.blank_before)) }
+    parts.push(written.word.text())
+  }
+
+  if line.blank_after > 0 { parts.push(blank(line.blank_after)) }
+  text = parts.join(" ")
+
+  // Without a right-to-left mark, a Hebrew line's indent would be shown at its far end.
+  is_hebrew = text.char_list().any(c => unicode.script(c) == :hebrew)
+  if is_hebrew and line.words[0].blank_before > 0 { "\u{200f}{text}" } else { text }
+}
+
+// Rounds to the nearest whole percent.
+fn percent(part: Int, whole: Int) -> Text { "{(100 * part + whole / 2) / whole}%" }
+
+fn column_text(rows: [Row]) -> Text {
+  widenings = rows.filter_map(row => looseness(row))
+  least = widenings.min()
+  most = widenings.max()
+  var cells: List<List<Text>> = [["line", "widen", "share", "notes", "|"]]
+  for at, row in rows {
+    var notes = fixed_point_notes(row)
+    if least != most and looseness(row) == least { notes.push("tightest") }
+    if least != most and looseness(row) == most { notes.push("loosest") }
+    widening = row.line.widening()
+    amount = if widening > 0 or looseness(row) == 0 { length.show(widening) } else { "" }
+    share = if widening > 0 { percent(widening, row.line.allowance()) } else { "" }
+    cells.push(["{at + 1}", amount, share, notes.join(", "), "|"])
+  }
+
+  // The text is added afterward, since the table would drop its direction marks.
+  table_text = unicode.format_table(cells, [:right, :right, :right])
+  starts = table_text.lines()
+  var text = "{starts[0]} text\n"
+  for at, row in rows { text.add("{starts[at + 1]} {line_text(row.line)}\n") }
+  text
+}
+
+// Says where the first line with this widening is, and how many others tie with it.
+fn extreme(label: Str, widening: Int, rows: [Row], column_lines: Int) -> Text {
+  at = rows.find_where(row => looseness(row) == widening) else panic("some line has this widening")
+  ties = rows.count(row => looseness(row) == widening) - 1
+  others = if ties > 0 { " (and {ties.with_noun("other line", "other lines")})" } else { "" }
+  place = "column {at / column_lines + 1}, line {at % column_lines + 1}"
+  "{label}: {place}{others}, widened by {length.show(widening)}.\n"
+}
+
+fn summary(draft: Draft, column_lines: Int) -> Text {
+  rows = draft.rows
+  counts = [
+    rows
+      .sum(row => row.line.words.sum(each => each.word.letters.size))
+      .with_noun("letter", "letters"),
+    rows.sum(row => row.line.words.size).with_noun("word", "words"),
+    rows.size.with_noun("line", "lines"),
+    rows.size.ceil_div(column_lines).with_noun("column", "columns"),
+    draft.sheets.size.with_noun("sheet", "sheets"),
+  ]
+
+  var text = "Draft for review: {counts.join(", ")}.\n"
+  widenings = rows.filter_map(row => looseness(row))
+  if widenings.min() is some(least) { text.add(extreme("Tightest", least, rows, column_lines)) }
+  if widenings.max() is some(most) { text.add(extreme("Loosest", most, rows, column_lines)) }
+  "{text}{key}\n"
+}
+
+pub fn text(draft: Draft, rules: Rules) -> Text {
+  lines = rules.column.lines
+  var guide = summary(draft, lines), column = 0
+  for at, sheet in draft.sheets {
+    width = rules.parchment.sheets[sheet.index]
+    spare = width - sheets.width_for(sheet.columns, rules)
+    guide.add(
+      "\nSheet {at + 1} is number {sheet.index + 1} in your list, {length.show(width)} wide. "
+    )
+    guide.add(
+      "It has {sheet.columns.with_noun("column", "columns")}, with {length.show(spare)} to spare.\n"
+    )
+    for _ in 0..sheet.columns {
+      rows = draft.rows[column * lines..].first_items(lines)
+      column += 1
+      guide.add("\nColumn {column}\n{column_text(rows)}")
+    }
+  }
+
+  guide
+}
