@@ -17,9 +17,18 @@ fn has_form(interval: Interval, form: Form) -> Bool {
   }
 }
 
-fn is_allowed(interval: Interval, gap: Gap?) -> Bool {
+fn had_room_for(interval: Interval, form: Form, next: WrittenWord) -> Bool {
+  match form {
+    :inside(least) => interval.rest_of_line >= least + next.word.width()
+    :line_end(least) => interval.rest_of_line >= least
+    :indent(_) | :blank_lines(_) => true
+  }
+}
+
+fn is_allowed(interval: Interval, gap: Gap?, next: WrittenWord) -> Bool {
   required = gap else return interval == Interval { rest_of_line: 0, whole_lines: 0, indent: 0 }
-  required.forms.any(form => has_form(interval, form))
+  form = required.forms.first_where(each => had_room_for(interval, each, next)) else return false
+  has_form(interval, form)
 }
 
 // Gaps inside a line aren't checked here, since `line.write` is proved to keep them.
@@ -33,7 +42,7 @@ fn keeps_gaps(rows: [Row]) -> Bool {
     }
 
     interval = Interval { rest_of_line, whole_lines, indent: words[0].blank_before }
-    if not is_allowed(interval, gap) { return false }
+    if not is_allowed(interval, gap, words[0]) { return false }
     gap = words[words.size - 1].word.gap_after
     rest_of_line = row.line.blank_after
     whole_lines = 0

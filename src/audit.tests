@@ -31,6 +31,12 @@ test "a gap has to have one of its forms, at its full size" {
   expect not passes("a \{s}/b")
 }
 
+test "a fallback is only for a line with no room for the usual form" {
+  forms = "gap o line-end 3\ngap o blank-lines 1\ngap c inside 2\ngap c indent 1"
+  expect passes("aaa \{o}/-/b", 3, forms) and not passes("aa \{o}/-/b", 3, forms)
+  expect passes("aa \{c}/>bb", 3, forms) and not passes("aa \{c}/>b", 3, forms)
+}
+
 test "a head is the first word of a column" {
   expect passes("aaaaa/aaaaa/\{head} b")
   expect not passes("aaaaa/\{head} b") and not passes("aaaaa/aaaaa/a \{head} b")

@@ -1,6 +1,5 @@
 // The places where a line may end, given where it starts, and what each choice costs.
 import ./length { Length }
-import ./line { least_blank_after }
 import ./passage { Word }
 import ./rules { Form, Gap, Rules }
 
@@ -54,10 +53,19 @@ pub fn starts_at(word: Size, words: [Word]) -> List<Start> {
   starts
 }
 
+// The form that a gap takes if `spare` is left of the line before it: the first that has room.
+fn form_for(gap: Gap, spare: Int, next: Word) -> Form? {
+  gap.forms.first_where(form => match form {
+    :inside(width) => spare >= width + next.width()
+    :line_end(width) => spare >= width
+    :indent(_) | :blank_lines(_) => true
+  })
+}
+
 // Lists every line that can be written from `start`. None of them runs on past a column's head.
 pub fn lines_from(start: Start, words: [Word], rules: Rules) -> List<Break> {
   var found = List<Break>(), spare = rules.column.width - start.indent
-  var allowance = 0, has_gap = start.indent > 0, fallbacks = 0
+  var allowance = 0, has_gap = start.indent > 0
   for at in start.word..words.size {
     word = words[at]
     spare -= word.width()
@@ -65,25 +73,31 @@ pub fn lines_from(start: Start, words: [Word], rules: Rules) -> List<Break> {
     if spare < 0 or (word.is_head and at > start.word) { break }
 
     end = at + 1
-    if word.gap_after is some(gap) {
-      for form in gap.forms {
-        ending = Ending.gap(form)
-        if form is :inside(_) or spare < (ending.tail() else 0) { continue }
-        cost = Cost { fallbacks: fallbacks + if form == gap.forms[0] { 0 } else { 1 } }
-        found.push(Break { start, end, ending, cost })
+    if end == words.size {
+      found.push(Break { start, end, ending: :last, cost: Cost {} })
+    } else if word.gap_after is some(gap) {
+      form = form_for(gap, spare, words[end]) else break
+      :inside(width) = form else {
+        cost = Cost { fallbacks: if form == gap.forms[0] { 0 } else { 1 } }
+        found.push(Break { start, end, ending: :gap(form), cost })
+        break
       }
 
       has_gap = true
-      if gap.forms[0] is not :inside(_) { fallbacks += 1 }
-    } else if end == words.size {
-      found.push(Break { start, end, ending: :last, cost: Cost { fallbacks } })
-    } else if has_gap or spare <= allowance {
+      spare -= width
+    } else {
       widening: i128 = if has_gap { 0 } else { spare }
-      cost = Cost { fallbacks, unevenness: widening * widening }
-      found.push(Break { start, end, ending: :flush, cost })
-    }
+      if widening <= allowance {
+        found.push(Break {
+          start,
+          end,
+          ending: :flush,
+          cost: Cost { unevenness: widening * widening },
+        })
+      }
 
-    spare -= least_blank_after(word, rules) else break
+      spare -= rules.space
+    }
   }
 
   found

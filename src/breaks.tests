@@ -6,8 +6,6 @@ const gaps = """
   gap p blank-lines 2
   gap s inside 3
   gap s indent 2
-  gap f line-end 1
-  gap f inside 1
   """
 
 fn choices(text: Str, width: Int, indent: Length = 0) -> List<(Int, Ending, Cost)> {
@@ -27,21 +25,16 @@ test "a line stops before a head" {
   expect choices("\{head} W \{head} a", 4) == [(1, :flush, Cost { unevenness: 90_000 })]
 }
 
-test "a line may end at a gap in each form that there's room for" {
-  blank_lines = (1, Ending.gap(:blank_lines(2)), Cost { fallbacks: 1 })
-  expect choices("aa \{p} b", 5) == [(1, :gap(:line_end(300)), Cost {}), blank_lines]
-  expect choices("aaa \{p} b", 5) == [blank_lines]
+test "a gap takes the first form that there's room for" {
+  expect choices("aa \{p} b", 5) == [(1, :gap(:line_end(300)), Cost {})]
+  expect choices("aaa \{p} b", 5) == [(1, :gap(:blank_lines(2)), Cost { fallbacks: 1 })]
+  expect choices("a \{s} b", 5) == [(2, :last, Cost {})]
+  expect choices("a \{s} bb", 5) == [(1, :gap(:indent(200)), Cost { fallbacks: 1 })]
 }
 
 test "a gap inside a line makes up its width for free" {
-  expect choices("a \{s} b aaaa", 7)
-    == [(1, :gap(:indent(200)), Cost { fallbacks: 1 }), (2, :flush, Cost {})]
+  expect choices("a \{s} b aaaa", 7) == [(2, :flush, Cost {})]
   expect choices("a aaaa", 7, indent: 200) == [(1, :flush, Cost {})]
-}
-
-test "a gap inside a line can be the fallback" {
-  expect choices("a \{f} b", 3)
-    == [(1, :gap(:line_end(100)), Cost {}), (2, :last, Cost { fallbacks: 1 })]
 }
 
 table Piece | text: Str {

@@ -68,7 +68,7 @@ fn widen(word: Word, blank_before: Int, extra: Int) -> WrittenWord {
 }
 
 // The least blank between this word and the next on one line. It's none if they can't share one.
-pub fn least_blank_after(word: Word, rules: Rules) -> Length? {
+fn least_blank_after(word: Word, rules: Rules) -> Length? {
   claim if result is some(blank) { is_right_blank(blank, word, rules) }
 
   gap = word.gap_after else return rules.space

@@ -19,15 +19,27 @@ pub data Layout { picture: Text, columns: Int, fallbacks: Int, unevenness: Int }
 
 const vocabulary: List<Text> = ["W", "W", "vW", "vW", "Ww", "v", "w", "aw", "a", "abW"]
 
+const form_lists: List<Text> = [
+  "inside",
+  "line-end",
+  "indent",
+  "blank-lines",
+  "inside line-end",
+  "inside indent",
+  "inside blank-lines",
+  "line-end indent",
+  "line-end blank-lines",
+  "inside line-end indent",
+  "inside line-end blank-lines",
+]
+
 pub fn random_case(seed: Int) -> Case {
   var rng = random.new(u64(seed)), words = List<CaseWord>()
   count = 1 + rng.below(11)
   for at in 0..count {
     var gap = List<GapForm>()
     if at < count - 1 and rng.below(6) == 0 {
-      var kinds: List<Text> = ["inside", "line-end", "indent", "blank-lines"]
-      rng.shuffle(edit kinds)
-      for kind in kinds[..1 + rng.below(3)] {
+      for kind in form_lists[rng.below(form_lists.size)].words() {
         gap.push(GapForm { kind, size: 1 + rng.below(if kind == "blank-lines" { 2 } else { 5 }) })
       }
     }
@@ -83,6 +95,12 @@ fn Case.try_layout(self, joints: [GapForm]) -> Layout? {
     slack += word.text.count("w") + 3 * word.text.count("W")
     joint = joints[at]
     if word.gap.size > 0 and joint != word.gap[0] { fallbacks += 1 }
+    for form in word.gap {
+      if form == joint { break }
+      next_word = if form.kind == "inside" { @words[at + 1].text.size } else { 0 }
+      if used + form.size + next_word <= @width { return none }  // There was room for this one.
+    }
+
     starts_row = joint.kind != "space" and joint.kind != "inside"
     if not starts_row {
       row.add(" ")

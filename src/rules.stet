@@ -26,7 +26,8 @@ pub fn Form.word(self) -> Str {
   }
 }
 
-// A kind of section gap. Its first form is the usual one, and the others are fallbacks.
+// A kind of section gap. Its first form is the usual one. Each of the others is a fallback, for a
+// line that has no room for the forms before it.
 pub data Gap { name: Text, forms: List<Form> }
 
 pub data Column { width: Width, lines: Count }

@@ -65,14 +65,24 @@ fn Reader.add_letter(edit self, text: Str, width: Width, widest: Width) {
   @letters[text] = Letter { text, width, allowance }
 }
 
+// A gap's forms go from the one that needs the most of its line to those that need none of it,
+// since a fallback after one of those could never be used.
+fn rank(form: Form) -> Int {
+  match form {
+    :inside(_) => 0
+    :line_end(_) => 1
+    :indent(_) | :blank_lines(_) => 2
+  }
+}
+
 fn Reader.add_form(edit self, name: Str, form: Form) {
   if name == "head" {
     fail Problem { message: "\{head} marks a column's head, and not a gap" }
   }
 
   edit gap = @gaps.get_or_insert(name, Gap { name, forms: [] })
-  if gap.forms.any(other => other.word() == form.word()) {
-    fail Problem { message: "the gap '{name}' already has this form" }
+  if gap.forms.last() is some(before) and rank(before) >= rank(form) {
+    fail Problem { message: "{form.word()} can't be a fallback for {before.word()}" }
   }
 
   gap.forms.push(form)

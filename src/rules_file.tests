@@ -76,9 +76,16 @@ test "a mistake is named with its line" {
   expect complaint("columns-per-sheet 3 to 3\nx") == "2: there's no setting called 'x'"
 }
 
-test "a gap has each form at most once" {
-  form = each("inside", "line-end", "indent", "blank-lines")
-  expect complaint("gap s {form} 1\ngap s {form} 2") == "2: the gap 's' already has this form"
+test "a gap's forms go from the most demanding to the least" {
+  forms = ["inside", "line-end", "indent", "blank-lines"]
+  first = each(0..4)
+  second = each(0..4)
+  expect complaint("{required}\ngap s {forms[first]} 1\ngap s {forms[second]} 2")
+    == if first < min(second, 2) {
+      "accepted"
+    } else {
+      "9: {forms[second]} can't be a fallback for {forms[first]}"
+    }
 }
 
 test "each required setting is missed" {

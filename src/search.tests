@@ -45,6 +45,12 @@ test "a fallback form is used only if the usual one can't be, however uneven tha
   expect planned("a a a \{p} b", rules) == "a a a/-/b"
 }
 
+test "a fallback isn't used to reach a head when there's room for the usual form" {
+  rules = small_rules(5, 2, "gap p line-end 3\ngap p blank-lines 1")
+  expect planned("aaa \{p} \{head} b", rules) == "aaa/-/b"
+  expect planned("aa \{p} \{head} b", rules) fails NoPlan.stuck(0)
+}
+
 test "a gap can be an indent" {
   rules = small_rules(5, 9, "gap s inside 3\ngap s indent 3")
   expect planned("a \{s} b aa", rules) == "a b/aa"
