@@ -7,6 +7,7 @@ import system
 import ./draft
 import ./guide
 import ./passage
+import ./refusal
 import ./rules_file
 import ./source { Mistake }
 
@@ -34,10 +35,14 @@ fn load<T: Owned>(file: cli.File, parse: fn(Str) -> T fails Mistake) -> T {
 }
 
 fn run(options: Options) {
+  // A guide is only ever printed for a draft that keeps every rule.
+  claim before io.with_stdout(_) { draft.make returned _ }
+
   rules = load(options.rules, rules_file.read)
   words = load(options.text, file => passage.read(file, rules))
-  layout = draft.make(words, rules) catch _ {
-    fail Failure { exit_code: 1, message: "no layout keeps the rules" }
+  layout = draft.make(words, rules) catch no_plan {
+    reason = refusal.diagnose(no_plan, words, rules).message(words, rules)
+    fail Failure { exit_code: 1, message: "no draft: {reason}" }
   }
 
   io.with_stdout(add => add(guide.text(layout, rules))) catch e {

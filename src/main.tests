@@ -20,3 +20,20 @@ test "a file that can't be used is named" with scenarios {
     expect run_command("rules text") == bad_input("text, line 1: the rules have no gap called \{s}")
   })
 }
+
+test "a guide is printed, or else a refusal and no guide" with scenarios {
+  with_tool(() => {
+    write_file("rules", rules_text(3, 2))
+    write_file("text", "aaa aW \{head} b")
+    drafted = run_command("rules text")
+    expect drafted.exit_code == 0 and drafted.stderr == ""
+    expect drafted.stdout.ends_with("head   | b [2.00]\n")
+
+    write_file("text", "aaa \{head} b")
+    reason = "can't be met, along with the gaps and earlier heads"
+    expect run_command("rules text") == CommandResult {
+      exit_code: 1,
+      stderr: "scribe: no draft: the column opening at 'b' (word 2, on line 1 of the text) {reason}\n",
+    }
+  })
+}

@@ -8,7 +8,7 @@ import ./passage { Word }
 import ./rules { Rules }
 
 pub type NoPlan =
-  | stuck(word: Size)       // This is the furthest word that a line could start at.
+  | stuck(Start)            // This is the furthest that a line could start.
   | too_long(columns: Int)  // There are layouts, but the shortest has this many columns.
 
 // The states of one start. Item i of each list is for `fewest_lines + i` lines above it.
@@ -125,14 +125,14 @@ pub fn best_plan(words: [Word], rules: Rules, most_columns: Int) -> List<Break> 
   end = Start { word: words.size }
   var states = List.filled(slot(end) + 1, States {}), candidates = List<Break>()
   states[0] = States { costs: [Cost {}], reached_by: [none] }
-  var furthest: Size = 0
+  var furthest = Start { word: 0 }
 
   for at, word in words {
     for start in breaks.starts_at(at, words) {
       var here = replace(edit states[slot(start)], States {})
       here.prune(column_lines, lines_above => may_start(word, lines_above, rules))
       if here.costs.is_empty() { continue }
-      furthest = at
+      furthest = start
       for line in breaks.lines_from(start, words, rules) {
         states[slot(line.next_start())].reach(here, line, u32(candidates.size), column_lines)
         candidates.push(line)

@@ -24,14 +24,17 @@ test "earlier lines are loosened to bring a word to the head of a column" {
   expect planned("W W W W a", small_rules(5, 2)) == "W W W/W a"
   expect planned("W W W W \{head} a", small_rules(5, 2)) == "W W/W W/a"
   expect planned("W W W W W W \{head} a", small_rules(5, 3)) == "W W/W W/W W/a"
-  expect planned("W W W \{head} a", small_rules(5, 2)) fails NoPlan.stuck(2)
+  expect planned("W W W \{head} a", small_rules(5, 2)) fails NoPlan.stuck(Start {
+    word: 2,
+    indent: 0,
+  })
 }
 
 test "each column after the first opens with the custom's letter, or with a head" {
   rules = small_rules(5, 1, "columns-begin-with v")
   expect planned("W W v W W", rules) == "W W/v W W"
   expect planned("W W \{head} a W W", rules) == "W W/a W W"
-  expect planned("W W a W W", rules) fails NoPlan.stuck(0)
+  expect planned("W W a W W", rules) fails NoPlan.stuck(Start { word: 0, indent: 0 })
 }
 
 test "the text can be made to end on a column's last line" {
@@ -48,7 +51,7 @@ test "a fallback form is used only if the usual one can't be, however uneven tha
 test "a fallback isn't used to reach a head when there's room for the usual form" {
   rules = small_rules(5, 2, "gap p line-end 3\ngap p blank-lines 1")
   expect planned("aaa \{p} \{head} b", rules) == "aaa/-/b"
-  expect planned("aa \{p} \{head} b", rules) fails NoPlan.stuck(0)
+  expect planned("aa \{p} \{head} b", rules) fails NoPlan.stuck(Start { word: 0, indent: 0 })
 }
 
 test "a gap can be an indent" {
@@ -60,7 +63,10 @@ test "a gap can be an indent" {
 test "blank lines may end a column, but never open one" {
   text = "aaa aaa \{book} b"
   expect planned(text, small_rules(3, 4, "gap book blank-lines 2")) == "aaa/aaa/-/-/b"
-  expect planned(text, small_rules(3, 3, "gap book blank-lines 2")) fails NoPlan.stuck(1)
+  expect planned(text, small_rules(3, 3, "gap book blank-lines 2")) fails NoPlan.stuck(Start {
+    word: 1,
+    indent: 0,
+  })
 }
 
 test "a less even layout is taken if the best one needs too much parchment" {
