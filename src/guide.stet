@@ -68,7 +68,22 @@ fn line_text(line: Line) -> Text {
 // Rounds to the nearest whole percent.
 fn percent(part: Int, whole: Int) -> Text { "{(100 * part + whole / 2) / whole}%" }
 
-fn column_text(rows: [Row]) -> Text {
+// A line for each widened letter.
+fn letter_details(line: Line) -> Text {
+  var text = ""
+  for word_at, written in line.words {
+    for at, extra in written.widening {
+      if extra == 0 { continue }
+      letter = written.word.letters[at]
+      widths = "from {length.show(letter.width)} to {length.show(letter.width + extra)}"
+      text.add("        word {word_at + 1}, letter {at + 1} ({letter.text}) {widths}\n")
+    }
+  }
+
+  text
+}
+
+fn column_text(rows: [Row], shows_letters: Bool) -> Text {
   widenings = rows.filter_map(row => looseness(row))
   least = widenings.min()
   most = widenings.max()
@@ -87,7 +102,11 @@ fn column_text(rows: [Row]) -> Text {
   table_text = unicode.format_table(cells, [:right, :right, :right])
   starts = table_text.lines()
   var text = "{starts[0]} text\n"
-  for at, row in rows { text.add("{starts[at + 1]} {line_text(row.line)}\n") }
+  for at, row in rows {
+    text.add("{starts[at + 1]} {line_text(row.line)}\n")
+    if shows_letters { text.add(letter_details(row.line)) }
+  }
+
   text
 }
 
@@ -119,7 +138,7 @@ fn summary(draft: Draft, column_lines: Int) -> Text {
   "{text}{key}\n"
 }
 
-pub fn text(draft: Draft, rules: Rules) -> Text {
+pub fn text(draft: Draft, rules: Rules, shows_letters: Bool = false) -> Text {
   lines = rules.column.lines
   var guide = summary(draft, lines), column = 0
   for at, sheet in draft.sheets {
@@ -134,7 +153,7 @@ pub fn text(draft: Draft, rules: Rules) -> Text {
     for _ in 0..sheet.columns {
       rows = draft.rows[column * lines..].first_items(lines)
       column += 1
-      guide.add("\nColumn {column}\n{column_text(rows)}")
+      guide.add("\nColumn {column}\n{column_text(rows, shows_letters)}")
     }
   }
 

@@ -1,4 +1,4 @@
-// scribe RULES TEXT
+// scribe RULES TEXT [--letters]
 //
 // Reads the scribe's two files, and prints a guide to the layout. README.md describes them.
 import cli
@@ -15,6 +15,7 @@ import ./source { Mistake }
 data Options {
   rules: cli.File,  // your letter widths, traditions and parchment
   text: cli.File,   // the passage, with its section gaps and column heads marked
+  letters: Bool,    // list each widened letter under its line
 }
 
 Options is cli.Cli { rules as "RULES", text as "TEXT" }
@@ -45,7 +46,7 @@ fn run(options: Options) {
     fail Failure { exit_code: 1, message: "no draft: {reason}" }
   }
 
-  io.with_stdout(add => add(guide.text(layout, rules))) catch e {
+  io.with_stdout(add => add(guide.text(layout, rules, options.letters))) catch e {
     fail Failure { exit_code: 3, message: "the guide is incomplete: {e.text()}" }
   }
 }

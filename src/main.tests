@@ -37,3 +37,18 @@ test "a guide is printed, or else a refusal and no guide" with scenarios {
     }
   })
 }
+
+test "--letters gives the width of each widened letter" with scenarios {
+  with_tool(() => {
+    write_file("rules", rules_text(7, 2))
+    write_file("text", "aw Wb aaa")
+    details = """
+      | aw Wb
+              word 1, letter 2 (w) from 1.00 to 1.50
+              word 2, letter 1 (W) from 1.00 to 2.50
+         2
+      """
+    expect run_command("rules text --letters").stdout.contains(details)
+    expect not run_command("rules text").stdout.contains("word 1")
+  })
+}
