@@ -13,3 +13,15 @@
 5. If that can't be done, I'm told which requirement can't be met, and I get no draft.
 6. The columns fit on the sheets that I have, and no sheet is used twice.
 7. I'm never refused when a layout exists, and no layout is more even than the one I get.
+
+## Other rules
+- A line with a gap is never widened, since its gap takes the spare room. Gaps have no upper size. The text's last line isn't widened either.
+- A line's widening is shared among its letters in proportion to their allowances.
+- "Tightest" and "loosest" go by millimeters of widening, among the full lines with no gap. Each column marks its own, with all ties, unless they're all alike. The summary gives the whole draft's.
+- Blank lines may end a column but never open one, where they'd look like margin. A head may be indented by a gap before it.
+- A gap at the very start or end of the text, or two in a row, is a mistake in the file.
+- A refusal names one requirement: the first that fails, in the order of lines and gaps, each head, the opening letter, the ending and the parchment. Others may fail once it's mended.
+- A less even layout is chosen if the most even one needs more parchment than there is. Of two that are equally good, the shorter is chosen.
+- A sheet that's too narrow for the fewest columns is passed over, but may be the last sheet once the others run out. Every sheet is taken to be tall enough.
+- A letter with a mark on it, such as a dotted letter, is measured as a letter of its own. Invisible direction marks and byte-order marks aren't letters, and are ignored in both files.
+- A length can be up to 100 m, and a count in the rules file up to 1,000. These only keep the arithmetic and the memory in range.

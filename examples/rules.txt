@@ -2,7 +2,7 @@
 
 # A real column has 42 lines or more. These are short, to suit the short sample text.
 column-width 130
-column-lines 12
+column-lines 11
 space 1.6
 
 # Each letter's width, and for those that may widen, the widest that it may be.
