@@ -19,6 +19,7 @@ spec fn words_in(rows: [Row]) -> [Word] {
 
 fn write_rows(plan: [Break], words: [Word], rules: Rules) -> List<Row> {
   claim words_in(result) == words
+  claim every row in result { line.is_well_written(row.line, rules) }
 
   var rows = List<Row>(), done: Size = 0
   for choice in plan {
@@ -39,9 +40,13 @@ fn write_rows(plan: [Break], words: [Word], rules: Rules) -> List<Row> {
 
 pub fn make(words: [Word], rules: Rules) -> Draft {
   claim if succeeds { words_in(result.rows) == words }
+  claim if succeeds {
+    every row in result.rows { line.is_well_written(row.line, rules) }
+  }
+
   claim if succeeds { audit.keeps_traditions(result.rows, rules) }
   claim if succeeds {
-    result.sheets.sum(sheet => sheet.columns) == result.rows.size.ceil_div(rules.column.lines)
+    sheets.is_grouping(result.sheets, result.rows.size.ceil_div(rules.column.lines), rules)
   }
 
   plan = search.best_plan(words, rules, sheets.capacity(rules))

@@ -32,6 +32,12 @@ spec fn is_right_blank(blank: Int, before: Word, rules: Rules) -> Bool {
   any form in gap.forms { form is :inside(least) and blank >= least }
 }
 
+pub spec fn is_well_written(line: Line, rules: Rules) -> Bool {
+  measured_width(line) == rules.column.width and every at in 1..line.words.size {
+    is_right_blank(line.words[at].blank_before, line.words[at - 1].word, rules)
+  }
+}
+
 // Divides `total` in proportion to the weights, losing nothing to rounding.
 fn share(total: Length, weights: [Int]) -> List<Int> {
   proved require every weight in weights { weight >= 0 }
@@ -57,9 +63,8 @@ fn share(total: Length, weights: [Int]) -> List<Int> {
 }
 
 // Every letter that may widen takes the same fraction of its allowance.
-fn widen(word: Word, blank_before: Int, extra: Int) -> WrittenWord {
+fn widen(word: Word, blank_before: Int, extra: Length) -> WrittenWord {
   proved require 0 <= extra <= word.letters.sum(letter => letter.allowance)
-  require extra <= 10_000_000
   claim result.word == word and result.blank_before == blank_before
   claim result.widening.sum() == extra
 
@@ -86,15 +91,9 @@ fn least_blank_after(word: Word, rules: Rules) -> Length? {
 // widened only if the line has neither.
 pub fn write(words: [Word], indent: Length, tail: Length?, rules: Rules) -> Line? {
   claim if result is some(line) { line.words.map(written => written.word) == words }
-  claim if result is some(line) { measured_width(line) == rules.column.width }
+  claim if result is some(line) { is_well_written(line, rules) }
   claim if result is some(line) {
     if tail is some(least) { line.blank_after >= least } else { line.blank_after == 0 }
-  }
-
-  claim if result is some(line) {
-    every at in 1..words.size {
-      is_right_blank(line.words[at].blank_before, words[at - 1], rules)
-    }
   }
 
   claim if result is some(line) and line.words.first() is some(first) {

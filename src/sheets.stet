@@ -33,26 +33,33 @@ spec fn fits(sheet: Sheet, rules: Rules) -> Bool {
     and width_for(sheet.columns, rules) <= rules.parchment.sheets[sheet.index]
 }
 
+// The sheets hold all the columns, only the last has too few, and none is used twice.
+pub spec fn is_grouping(used: [Sheet], columns: Int, rules: Rules) -> Bool {
+  used.sum(sheet => sheet.columns) == columns
+    and (every sheet in used { fits(sheet, rules) })
+    and (every at in 0..used.size - 1 { used[at].columns >= rules.parchment.fewest_columns })
+    and (every a in 0..used.size {
+      every b in 0..a { used[a].index != used[b].index }
+    })
+}
+
 // Fills the sheets in the order that they're listed. Returns none if they can't hold the columns.
 pub fn group(columns: Size, rules: Rules) -> List<Sheet>? {
-  claim if result is some(used) { used.sum(sheet => sheet.columns) == columns }
-  claim if result is some(used) {
-    every sheet in used { fits(sheet, rules) }
-  }
-
-  claim if result is some(used) {
-    every at in 0..used.size - 1 { used[at].columns >= rules.parchment.fewest_columns }
-  }
-
-  claim if result is some(used) {
-    every a in 0..used.size {
-      every b in 0..a { used[a].index != used[b].index }
-    }
-  }
+  claim if result is some(used) { is_grouping(used, columns, rules) }
 
   fewest = rules.parchment.fewest_columns
   var used = List<Sheet>(), left = Int(columns)
   for index, width in rules.parchment.sheets {
+    invariant left >= 0 and used.sum(sheet => sheet.columns) + left == columns
+    invariant every sheet in used {
+      fits(sheet, rules) and (left == 0 or sheet.columns >= fewest)
+    }
+
+    invariant every at in 0..used.size - 1 { used[at].columns >= fewest }
+    invariant every a in 0..used.size {
+      every b in 0..a { used[a].index != used[b].index }
+    }
+
     invariant every sheet in used {
       sheet.index < index and room(rules.parchment.sheets[sheet.index], rules) >= fewest
     }
