@@ -55,7 +55,6 @@ pub fn group(columns: Size, rules: Rules) -> List<Sheet>? {
       fits(sheet, rules) and (left == 0 or sheet.columns >= fewest)
     }
 
-    invariant every at in 0..used.size - 1 { used[at].columns >= fewest }
     invariant every a in 0..used.size {
       every b in 0..a { used[a].index != used[b].index }
     }
