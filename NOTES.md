@@ -21,6 +21,7 @@
 - Blank lines may end a column but never open one, where they'd look like margin. A head may be indented by a gap before it.
 - A gap at the very start or end of the text, or two in a row, is a mistake in the file.
 - A refusal names one requirement: the first that fails, in the order of lines and gaps, each head, the opening letter, the ending and the parchment. Others may fail once it's mended.
+- Lines and gaps are judged at the first word that can't be written. The last gap before it is named if it has no room, or if some other form or size of that gap would let the whole section after it be written. Otherwise the line is named.
 - A less even layout is chosen if the most even one needs more parchment than there is. Of two that are equally good, the shorter is chosen.
 - A sheet that's too narrow for the fewest columns is passed over, but may be the last sheet once the others run out. Every sheet is taken to be tall enough.
 - A letter with a mark on it, such as a dotted letter, is measured as a letter of its own. Invisible direction marks and byte-order marks aren't letters, and are ignored in both files.

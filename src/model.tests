@@ -79,8 +79,9 @@ pub fn Case.rules_file(self, parchment: Str = fixtures.plenty_of_parchment) -> T
   fixtures.rules_text(@width, @lines, more, parchment)
 }
 
-// Tries one choice of what follows each word: "space", "break", "end" or a gap's form.
-fn Case.try_layout(self, joints: [GapForm]) -> Layout? {
+// Tries one choice of what follows each word: "space", "break", "end" or a gap's form. Even
+// if it fails, `furthest` is raised to the last word at which it started a line.
+fn Case.try_layout(self, joints: [GapForm], edit furthest: Int) -> Layout? {
   var rows = List<Text>(), row = "", used = 0, slack = 0, has_blank = false
   var starts_row = true, fallbacks = 0, unevenness = 0
   for at, word in @words {
@@ -90,6 +91,7 @@ fn Case.try_layout(self, joints: [GapForm]) -> Layout? {
       if not (word.is_head or word.text.starts_with("v")) { return none }
     }
 
+    if starts_row { furthest = max(furthest, at) }
     row.add(word.text)
     used += word.text.size
     slack += word.text.count("w") + 3 * word.text.count("W")
@@ -132,8 +134,7 @@ fn Case.try_layout(self, joints: [GapForm]) -> Layout? {
   Layout { picture: rows.join("/"), columns: rows.size.ceil_div(@lines), fallbacks, unevenness }
 }
 
-// Every layout that keeps the rules, on any amount of parchment.
-pub fn Case.layouts(self) -> List<Layout> {
+fn Case.every_choice(self) -> List<List<GapForm>> {
   plain: List<GapForm> = [GapForm { kind: "space", size: 1 }, GapForm { kind: "break", size: 0 }]
   var choices: List<List<GapForm>> = [[]]
   for word in @words[..@words.size - 1] {
@@ -141,5 +142,25 @@ pub fn Case.layouts(self) -> List<Layout> {
     choices = choices.flat_map(chosen => joints.map(joint => chosen + [joint]))
   }
 
-  choices.filter_map(chosen => @try_layout(chosen + [GapForm { kind: "end", size: 0 }]))
+  choices.map(chosen => chosen + [GapForm { kind: "end", size: 0 }])
+}
+
+// Every layout that keeps the rules, on any amount of parchment.
+pub fn Case.layouts(self) -> List<Layout> {
+  var furthest = 0
+  @every_choice().filter_map(joints => @try_layout(joints, edit furthest))
+}
+
+// The furthest word at which a line can start, with every rule kept above it.
+pub fn Case.furthest_start(self) -> Int {
+  var furthest = 0
+  for joints in @every_choice() { _ = @try_layout(joints, edit furthest) }
+  furthest
+}
+
+// The same case, as if the text ended after this many words.
+pub fn Case.cut_to(self, count: Int) -> Case {
+  var words = copy @words[..count]
+  words[count - 1].gap = []
+  Case { ..self, words }
 }

@@ -15,7 +15,8 @@ import ./sheets
 pub type Refusal =
   | too_wide(word: Int)
   | unfillable(word: Int)
-  | gap_after(word: Int, gap: Gap)
+  | gap_after(word: Int, gap: Gap)                         // There's no room for the gap.
+  | gap_before_line(word: Int, gap: Gap, line_start: Int)  // It leaves a line that can't be filled.
   | head(word: Int)
   | opening_letter(word: Int, letter: Text)
   | ending
@@ -36,17 +37,42 @@ fn without_heads_from(first: Int, words: [Word]) -> List<Word> {
   kept
 }
 
-// No line from `start` leads anywhere. A gap is at fault if the longest line stops at it, or if
-// it's an indent that leaves no room for a word.
-fn blame_line(start: Start, words: [Word], rules: Rules) -> Refusal {
-  var end = start.word
-  while end < words.size
-      and line.write(words[start.word..end + 1], start.indent, 0, rules) is not none {
-    end += 1
+fn has_layout(words: [Word], rules: Rules) -> Bool { dead_end(words, rules) is none }
+
+// The first word that can't be written, even if the text were to end with it. No line starts after
+// `furthest`, so it's within a line of there.
+fn first_unwritable(furthest: Int, words: [Word], rules: Rules) -> Int {
+  var within_reach = List<Int>()
+  for at in furthest..words.size {
+    if line.write(words[furthest..at + 1], 0, 0, rules) is none { break }
+    within_reach.push(at)
   }
 
-  gap = words[end - 1].gap_after else return :unfillable(start.word)
-  :gap_after(end - 1, gap)
+  furthest + within_reach.partition_point(at => has_layout(words[..at + 1], rules))
+}
+
+// Whether the section after a gap could be written if the gap might have any form and size. Its
+// first line could then hold any words that fit, either flush or after the least indent.
+fn could_other_form_help(gap_at: Int, words: [Word], rules: Rules) -> Bool {
+  rest = words[gap_at + 1..]
+  section = rest[..(rest.find_where(word => word.gap_after is not none) else rest.size - 1) + 1]
+  before = Word { ..words[gap_at], gap_after: Gap { name: "", forms: [:indent(1)] } }
+  has_layout(section, rules) or has_layout([before] + section, rules)
+}
+
+// No line that starts at `furthest` leads anywhere. The last gap before the word that can't be
+// written is at fault if it has no room, or if it's what leaves a line that can't be filled.
+fn blame_line(furthest: Int, words: [Word], rules: Rules) -> Refusal {
+  stop = first_unwritable(furthest, words, rules)
+  gap_at = words[..stop].find_last_where(word => word.gap_after is not none)
+    else return :unfillable(furthest)
+  gap = words[gap_at].gap_after else panic("this word has a gap")
+  if gap_at + 1 == stop { return :gap_after(gap_at, gap) }
+  if could_other_form_help(gap_at, words, rules) {
+    :gap_before_line(gap_at, gap, furthest)
+  } else {
+    :unfillable(furthest)
+  }
 }
 
 // Each head only rules layouts out, so the first that leaves none can be found by halving.
@@ -56,7 +82,7 @@ fn blame_head(words: [Word], rules: Rules) -> Int {
     if word.is_head { heads.push(at) }
   }
 
-  heads[heads.partition_point(at => dead_end(without_heads_from(at + 1, words), rules) is none)]
+  heads[heads.partition_point(at => has_layout(without_heads_from(at + 1, words), rules))]
 }
 
 pub fn diagnose(no_plan: NoPlan, words: [Word], rules: Rules) -> Refusal {
@@ -67,11 +93,12 @@ pub fn diagnose(no_plan: NoPlan, words: [Word], rules: Rules) -> Refusal {
 
   free_ending = Rules { ..rules, must_end_on_last_line: false }
   no_customs = Rules { ..free_ending, opening_letter: none }
-  if dead_end(without_heads_from(0, words), no_customs) is some(start) {
-    return blame_line(start, words, rules)
+  headless = without_heads_from(0, words)
+  if dead_end(headless, no_customs) is some(start) {
+    return blame_line(start.word, headless, no_customs)
   }
 
-  if dead_end(words, no_customs) is not none { return :head(blame_head(words, no_customs)) }
+  if not has_layout(words, no_customs) { return :head(blame_head(words, no_customs)) }
   if rules.opening_letter is some(letter) and dead_end(words, free_ending) is some(start) {
     return :opening_letter(start.word, letter)
   }
@@ -83,15 +110,20 @@ fn place(at: Int, words: [Word]) -> Text {
   "'{words[at].text()}' (word {at + 1}, on line {words[at].source_line} of the text)"
 }
 
+fn unfillable_line(at: Int, words: [Word]) -> Text {
+  "no line can be filled within the letters' limits, starting at {place(at, words)}"
+}
+
 pub fn Refusal.message(self, words: [Word], rules: Rules) -> Text {
   match self {
     :too_wide(at) =>
       "{place(at, words)} is {length.show(words[at].width())} mm wide, which is more than a column"
-    :unfillable(at) =>
-      "no line can be filled within the letters' limits, starting at {place(at, words)}"
+    :unfillable(at) => unfillable_line(at, words)
     :gap_after(at, gap) =>
       "the gap \{{gap.name}} after {place(at, words)} can't be met: there's no room for "
         + gap.forms.map(form => form.word()).join(" or ")
+    :gap_before_line(at, gap, line_start) => "the gap \{{gap.name}} after {place(at, words)} can't be met: once it's written as you allow, "
+      + unfillable_line(line_start, words)
     :head(at) =>
       "the column opening at {place(at, words)} can't be met, along with the gaps and earlier heads"
     :opening_letter(at, letter) => "columns-begin-with {letter} can't be met: no layout that keeps it gets past {place(at, words)}"

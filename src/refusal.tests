@@ -1,6 +1,6 @@
 import ./draft
 import ./fixtures { small_rules, words_of }
-import ./model { Case }
+import ./model { Case, GapForm }
 import ./rules_file
 
 fn refusal_for(words: [Word], rules: Rules) -> Refusal? {
@@ -31,6 +31,33 @@ test "names a gap that's too large for any line or column" {
   expect message_for("a \{s} b", rules).starts_with("the gap \{s} after 'a' (word 1,")
 }
 
+fn rules_with_gap(inside: Int) -> Rules {
+  rules_file.read("""
+    column-width 10
+    column-lines 5
+    space 1
+    letter a 1 to 2
+    letter c 1
+    gap s inside {inside}
+    gap s line-end 1
+    {fixtures.plenty_of_parchment}
+    """) catch e {
+    panic("{e.message}")
+  }
+}
+
+test "names the gap that leaves a line that can't be filled" {
+  expect message_for("aaaa \{s} ccc aaaaaaaa", rules_with_gap(inside: 3)) == "drafted"
+  expect message_for("aaaa \{s} ccc aaaaaaaa", rules_with_gap(inside: 4))
+    == "the gap \{s} after 'aaaa' (word 1, on line 1 of the text) can't be met: once it's written as you allow, "
+      + "no line can be filled within the letters' limits, starting at 'ccc' (word 2, on line 1 of the text)"
+}
+
+test "doesn't name a gap if no other form of it would help" {
+  expect message_for("aaaa \{s} aaaaaaaa ccc aaaaaaaa", rules_with_gap(inside: 4))
+    == "no line can be filled within the letters' limits, starting at 'ccc' (word 3, on line 1 of the text)"
+}
+
 test "names the first head that can't be met" {
   expect message_for("aaa aaa \{head} aaa aaa \{head} aaa \{head} bbb \{head} b", small_rules(3, 2))
     == "the column opening at 'bbb' (word 6, on line 1 of the text) can't be met, along with the gaps and earlier heads"
@@ -50,29 +77,88 @@ test "says how much parchment is needed" {
     == "there isn't enough parchment: the shortest layout has 3 columns, and the sheets hold 2"
 }
 
-// Whether the model has a layout with no customs, and only the heads before this word.
-fn is_possible_before(word: Int, case: Case) -> Bool {
-  var eased = Case { ..case, must_open_with_v: false, must_end_on_last_line: false }
+fn Case.is_possible(self) -> Bool { not @layouts().is_empty() }
+
+// The case with no customs, and only the heads before this word.
+fn Case.with_heads_before(self, word: Int) -> Case {
+  var eased = Case { ..self, must_open_with_v: false, must_end_on_last_line: false }
   for at in word..eased.words.size { eased.words[at].is_head = false }
-  not eased.layouts().is_empty()
+  eased
 }
 
-test "the model agrees that the named requirement is the one at fault" {
-  set_time_limit(120s)
-  for seed in 0..3000 {
-    case = model.random_case(seed)
-    rules = rules_file.read(case.rules_file())
-    refusal = refusal_for(words_of(case.text_file(), rules), rules) else continue
-    expect case.layouts().is_empty()
-    free_ending = Case { ..case, must_end_on_last_line: false }
-    match refusal {
-      :unfillable(_) => expect not is_possible_before(0, case)
-      :gap_after(at, gap) => expect gap.name == "g{at}" and not is_possible_before(0, case)
-      :head(at) => expect is_possible_before(at, case) and not is_possible_before(at + 1, case)
-      :opening_letter(_, _) =>
-        expect is_possible_before(case.words.size, case) and free_ending.layouts().is_empty()
-      :ending => expect not free_ending.layouts().is_empty()
-      :too_wide(_) | :parchment(_) => panic("the model's words and parchment always fit")
+// Whether some other rule for the gap after this word would let the text reach the next gap.
+fn Case.has_better_form(self, gap_at: Int) -> Bool {
+  var end = gap_at + 2
+  while end < @words.size and @words[end - 1].gap.is_empty() { end += 1 }
+  var changed = @cut_to(end)
+  for kind in ["inside", "line-end", "indent", "blank-lines"] {
+    for size in (if kind == "line-end" { 0 } else { 1 })..@width {
+      changed.words[gap_at].gap = [GapForm { kind, size }]
+      if changed.is_possible() { return true }
     }
   }
+
+  false
+}
+
+// What to name in a case that has no heads or customs, and no layout.
+fn Case.line_or_gap_at_fault(self) -> Text {
+  var written = 1
+  while @cut_to(written + 1).is_possible() { written += 1 }
+  if not @words[written - 1].gap.is_empty() { return "no-room g{written - 1} after {written - 1}" }
+  gap_at = @words[..written].find_last_where(word => not word.gap.is_empty())
+  if gap_at is some(at) and @has_better_form(at) {
+    return "gap g{at} after {at} leaves line {@furthest_start()}"
+  }
+
+  "{if gap_at is none { "line" } else { "line-past-gap" }} {@furthest_start()}"
+}
+
+// What the model would name, going by the order in NOTES.md.
+fn Case.at_fault(self, most_columns: Int) -> Text {
+  if @layouts().map(layout => layout.columns).min() is some(shortest) {
+    return if shortest <= most_columns { "nothing" } else { "parchment {shortest}" }
+  }
+
+  if @words.find_where(word => word.text.size > @width) is some(at) { return "too-wide {at}" }
+  bare = @with_heads_before(0)
+  if not bare.is_possible() { return bare.line_or_gap_at_fault() }
+  for at, word in @words {
+    if word.is_head and not @with_heads_before(at + 1).is_possible() { return "head {at}" }
+  }
+
+  free_ending = Case { ..self, must_end_on_last_line: false }
+  if free_ending.is_possible() { "ending" } else { "letter v {free_ending.furthest_start()}" }
+}
+
+fn named(case: Case, most_columns: Int) -> Text {
+  parchment = "sheet 1000\nmargin 2\ngutter 1\ncolumns-per-sheet 1 to {most_columns}"
+  rules = rules_file.read(case.rules_file(parchment)) catch e { panic("{e.message}") }
+  match refusal_for(words_of(case.text_file(), rules), rules) else return "nothing" {
+    :too_wide(at) => "too-wide {at}"
+    :unfillable(at) => "{if case.words[..at].all(word => word.gap.is_empty()) { "line" } else { "line-past-gap" }} {at}"
+    :gap_after(at, gap) => "no-room {gap.name} after {at}"
+    :gap_before_line(at, gap, line_start) => "gap {gap.name} after {at} leaves line {line_start}"
+    :head(at) => "head {at}"
+    :opening_letter(at, letter) => "letter {letter} {at}"
+    :ending => "ending"
+    :parchment(columns) => "parchment {columns}"
+  }
+}
+
+test "the requirement and the words that are named are the ones that the model finds at fault" {
+  set_time_limit(120s)
+  var kinds = Map<Text, Int>()
+  for seed in 0..4000 {
+    // A few cases get a column that's narrower than some of their words.
+    drawn = model.random_case(seed)
+    case = if seed < 3800 { drawn } else { Case { ..drawn, width: 2 } }
+    most_columns = if seed < 3000 { 11 } else { 1 + seed % 4 }
+    at_fault = case.at_fault(most_columns)
+    expect (seed, named(case, most_columns)) == (seed, at_fault)
+    kinds.increment(at_fault.cut(' ').0)
+  }
+
+  // Each kind of answer has been tried many times.
+  expect kinds.size == 10 and kinds.all((_, count) => count >= 10)
 }

@@ -127,3 +127,10 @@ assert "the column opening at" in crowded.stderr and "(word 78421," in crowded.s
 short = run(heads, sheets=40)
 assert short.returncode == 1 and short.stdout == "", short.stderr
 assert "isn't enough parchment" in short.stderr and "hold 160" in short.stderr, short.stderr
+
+# Twelve letters that can't widen are too few for a line, and leave no room for the next word.
+words[79_001:79_003] = ["ש" * 12, "ש" * 38]
+gaps.update({79_000: "פ", 79_002: "פ"})
+cramped = run(heads, sheets=80)
+assert cramped.returncode == 1 and cramped.stdout == "", cramped.stderr
+assert re.search(r"the gap {פ} after \S+ \(word 79001,.*starting at \S+ \(word 79002,", cramped.stderr), cramped.stderr
