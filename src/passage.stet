@@ -20,12 +20,39 @@ fn unmeasured(letter: Str, word: Str) -> Text {
   "the rules give no width for '{letter}' ({codes}), in '{word}'"
 }
 
+spec fn spelling(letters: [Letter]) -> [u8] { letters.flat_map(letter => letter.text.bytes) }
+
+// Each letter has the width and the allowance that the rules give it, except that nothing may widen
+// in a word that contains an unstretched name.
+pub spec fn is_measured(letters: [Letter], rules: Rules) -> Bool {
+  is_unstretched = any name in rules.unstretched { spelling(letters).contains(name.bytes) }
+  every letter in letters {
+    rules.letters.get(letter.text) is some(listed)
+      and letter.width == listed.width
+      and letter.allowance == if is_unstretched { 0 } else { listed.allowance }
+  }
+}
+
 fn measure(word: Str, line: Int, rules: Rules) -> List<Letter> {
+  claim if succeeds {
+    spelling(result) == word.bytes and is_measured(result, rules)
+  }
+
   is_unstretched = rules.unstretched.any(name => word.contains(name))
-  var letters = List<Letter>()
-  for text in unicode.graphemes(word) {
-    letter = rules.letters.get(text) else fail Mistake { line, message: unmeasured(text, word) }
-    letters.push(Letter { ..letter, allowance: if is_unstretched { 0 } else { letter.allowance } })
+  var letters = List<Letter>(), rest = word
+  while not rest.is_empty() {
+    invariant spelling(letters) + rest.bytes == word.bytes
+    invariant every letter in letters {
+      rules.letters.get(letter.text) is some(listed)
+        and letter.width == listed.width
+        and letter.allowance == if is_unstretched { 0 } else { listed.allowance }
+    }
+
+    text = unicode.first_graphemes(rest, 1)
+    listed = rules.letters.get(text) else fail Mistake { line, message: unmeasured(text, word) }
+    allowance = if is_unstretched { 0 } else { listed.allowance }
+    letters.push(Letter { text, width: listed.width, allowance })
+    rest = rest[text.size..]
   }
 
   letters
@@ -41,6 +68,34 @@ fn misplaced_head(line: Int) -> Mistake {
   Mistake { line, message: "\{head} has to come just before a word" }
 }
 
+spec fn head_marker(is_head: Bool) -> [[u8]] {
+  if is_head { ["\{head}".bytes] } else { [] }
+}
+
+// How a word stands in the text file, with the markers for its head and its gap.
+spec fn tokens_of(word: Word) -> [[u8]] {
+  gap: [[u8]] = if word.gap_after is some(gap) { ["\{{gap.name}}".bytes] } else { [] }
+  head_marker(word.is_head) + [spelling(word.letters)] + gap
+}
+
+spec fn tokens_on(line: source.Line) -> [[u8]] { line.words.map(token => token.bytes) }
+
+spec fn is_as_ruled(word: Word, rules: Rules) -> Bool {
+  letters = spelling(word.letters)
+  is_marker = letters.starts_with("\{") and letters.ends_with("}")
+  not is_marker
+    and is_measured(word.letters, rules)
+    and if word.gap_after is some(gap) {
+      gap.name != "head" and rules.gaps.get(gap.name) is some(listed) and gap.forms == listed.forms
+    }
+}
+
+// The words, written out again with their markers, are exactly those of the file's lines.
+pub spec fn is_reading_of(words: [Word], lines: [source.Line], rules: Rules) -> Bool {
+  words.flat_map(word => tokens_of(word)) == lines.flat_map(line => tokens_on(line))
+    and every word in words { is_as_ruled(word, rules) }
+}
+
 // Reads the text file. `{head}` marks the next word as a column's head, and any other name in
 // braces is a section gap.
 pub fn read(file: Str, rules: Rules) -> List<Word> {
@@ -48,9 +103,20 @@ pub fn read(file: Str, rules: Rules) -> List<Word> {
     result.size > 0 and result[result.size - 1].gap_after is none
   }
 
+  claim if succeeds { is_reading_of(result, source.lines(file), rules) }
+
+  lines = source.lines(file)
   var words = List<Word>(), is_head = false, marker_line = 0
-  for line in source.lines(file) {
-    for token in line.words {
+  for line_at, line in lines {
+    invariant every word in words { is_as_ruled(word, rules) }
+    invariant words.flat_map(word => tokens_of(word)) + head_marker(is_head)
+      == lines[..line_at].flat_map(each => tokens_on(each))
+
+    for at, token in line.words {
+      invariant every word in words { is_as_ruled(word, rules) }
+      invariant words.flat_map(word => tokens_of(word)) + head_marker(is_head)
+        == lines[..line_at].flat_map(each => tokens_on(each)) + tokens_on(line)[..at]
+
       name = marker_name(token) else {
         letters = measure(token, line.number, rules)
         words.push(Word { letters, source_line: line.number, is_head })
@@ -69,7 +135,7 @@ pub fn read(file: Str, rules: Rules) -> List<Word> {
         else fail Mistake { line: line.number, message: "the rules have no gap called {token}" }
       edit before = words.last() else fail misplaced_gap(name, line.number)
       if before.gap_after is not none { fail misplaced_gap(name, line.number) }
-      before.gap_after = gap
+      before.gap_after = Gap { name, forms: gap.forms }
     }
   }
 
