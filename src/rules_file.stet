@@ -1,8 +1,11 @@
 // Reads the scribe's rules, which have one setting on each line. README.md lists the settings.
+part proofs/rules_file
+
 import unicode
 import ./length { Length }
 import ./rules { Column, Count, Form, Gap, Letter, Parchment, Rules, Width }
 import ./source { Mistake }
+import ./stated
 
 table Setting    | word: Str            | usage: Str          | may_repeat: Bool {
   column_width   | "column-width"       | "MM"                | false
@@ -93,7 +96,11 @@ fn Reader.set_sheet_columns(edit self, fewest: Count, most: Count) {
   @sheet_columns = (fewest, most)
 }
 
-fn Reader.read_line(edit self, words: [Text]) {
+fn Reader.read_line(edit self, line: source.Line, earlier: ProofOnly<List<source.Line>>) {
+  proved require @has_read(earlier)
+  claim if succeeds { @has_read(earlier + [line]) }
+
+  words = line.words
   setting = Setting.all.first_where(each => each.word == words[0])
     else fail Problem { message: "there's no setting called '{words[0]}'" }
   if @seen.has(setting) and not setting.may_repeat {
@@ -170,9 +177,14 @@ fn Reader.finish(self) -> Rules {
 }
 
 pub fn read(file: Str) -> Rules {
+  claim if succeeds { stated.is_stated_by(result, source.lines(file)) }
+
+  lines = source.lines(file)
   var reader = Reader {}
-  for line in source.lines(file) {
-    reader.read_line(line.words) catch problem {
+  for at, line in lines {
+    invariant reader.has_read(lines[..at])
+
+    reader.read_line(line, proof_only(lines[..at])) catch problem {
       fail Mistake { line: line.number, message: problem.message }
     }
   }
