@@ -1,6 +1,6 @@
 // Fits given words into one line: how wide each blank is, and how far each letter is widened.
 import ./length { Length }
-import ./passage { Word }
+import ./passage { Word, allowance_of, width_of }
 import ./rules { Rules }
 
 pub type WrittenWord {
@@ -38,6 +38,39 @@ pub spec fn is_well_written(line: Line, rules: Rules) -> Bool {
   }
 }
 
+// The least blank between this word and the next on one line. It's 0 if they can't share one.
+pub spec fn least_blank(word: Word, rules: Rules) -> Int {
+  claim result >= 0
+
+  gap = word.gap_after else return rules.space
+  if gap.forms.first() is some(:inside(least)) { least } else { 0 }
+}
+
+// The words that have another after them on their line.
+pub spec fn all_but_last(words: [Word]) -> [Word] { words[..max(words.size - 1, 0)] }
+
+// What's left of a line if nothing is widened, and each blank is as small as it may be.
+pub spec fn spare_room(words: [Word], indent: Int, rules: Rules) -> Int {
+  rules.column.width
+    - indent
+    - words.sum(word => width_of(word))
+    - all_but_last(words).sum(word => least_blank(word, rules))
+}
+
+// What the letters have to gain in all. It's nothing if a blank can take the spare room.
+pub spec fn widening_needed(words: [Word], indent: Int, tail: Length?, rules: Rules) -> Int {
+  has_gap = indent > 0 or any word in all_but_last(words) { word.gap_after is not none }
+  if has_gap or tail is not none { 0 } else { spare_room(words, indent, rules) }
+}
+
+pub spec fn can_write(words: [Word], indent: Int, tail: Length?, rules: Rules) -> Bool {
+  (every word in all_but_last(words) { least_blank(word, rules) > 0 })
+    and spare_room(words, indent, rules) >= (tail else 0)
+    and widening_needed(words, indent, tail, rules) <= words.sum(word => allowance_of(word))
+}
+
+pub spec fn widening_of(line: Line) -> Int { line.words.sum(written => written.widening.sum()) }
+
 // Divides `total` in proportion to the weights, losing nothing to rounding.
 fn share(total: Length, weights: [Int]) -> List<Int> {
   proved require every weight in weights { weight >= 0 }
@@ -74,7 +107,8 @@ fn widen(word: Word, blank_before: Int, extra: Length) -> WrittenWord {
 
 // The least blank between this word and the next on one line. It's none if they can't share one.
 fn least_blank_after(word: Word, rules: Rules) -> Length? {
-  claim if result is some(blank) { is_right_blank(blank, word, rules) }
+  claim if result is some(blank) { is_right_blank(blank, word, rules) and blank > 0 }
+  claim (result else 0) == least_blank(word, rules)
 
   gap = word.gap_after else return rules.space
   for form in gap.forms {
@@ -90,10 +124,19 @@ fn least_blank_after(word: Word, rules: Rules) -> Length? {
 // with a blank of at least that. Spare room goes to the tail, or else to the gaps, and letters are
 // widened only if the line has neither.
 pub fn write(words: [Word], indent: Length, tail: Length?, rules: Rules) -> Line? {
+  claim if words.size > 0 {
+    (result is not none) == can_write(words, indent, tail, rules)
+  }
+
   claim if result is some(line) { line.words.map(written => written.word) == words }
   claim if result is some(line) { is_well_written(line, rules) }
   claim if result is some(line) {
     if tail is some(least) { line.blank_after >= least } else { line.blank_after == 0 }
+  }
+
+  claim if result is some(line) and words.size > 0 {
+    widening_of(line) == widening_needed(words, indent, tail, rules)
+      and (tail is none or line.blank_after == spare_room(words, indent, rules))
   }
 
   claim if result is some(line) and line.words.first() is some(first) {
@@ -104,6 +147,13 @@ pub fn write(words: [Word], indent: Length, tail: Length?, rules: Rules) -> Line
   for at in 0..words.size {
     invariant blanks.size == at and is_gap.size == at
     invariant if at > 0 { blanks[0] == indent and (indent > 0 or is_gap[0] == 0) }
+    invariant if at > 0 {
+      blanks.sum() == indent + words[..at - 1].sum(word => least_blank(word, rules))
+        and (every word in words[..at - 1] { least_blank(word, rules) > 0 })
+        and (is_gap.sum() > 0)
+          == (indent > 0 or any word in words[..at - 1] { word.gap_after is not none })
+    }
+
     invariant every done in 1..at {
       is_right_blank(blanks[done], words[done - 1], rules)
         and (words[done - 1].gap_after is not none or is_gap[done] == 0)
@@ -115,11 +165,17 @@ pub fn write(words: [Word], indent: Length, tail: Length?, rules: Rules) -> Line
   }
 
   least_width = blanks.sum() + words.sum(word => word.width()) + (tail else 0)
+  prove if words.size > 0 {
+    rules.column.width - least_width == spare_room(words, indent, rules) - (tail else 0)
+  }
+
   spare = try Length.of(rules.column.width - least_width)
   for_tail = if tail is none { 0 } else { spare }
   for_gaps = if is_gap.sum() > 0 { spare - for_tail } else { 0 }
   for_letters = spare - for_tail - for_gaps
   allowances = words.map(word => word.allowance())
+  prove allowances.sum() == words.sum(word => allowance_of(word))
+  prove if words.size > 0 { for_letters == widening_needed(words, indent, tail, rules) }
   if for_letters > allowances.sum() { return none }
 
   gap_extras = share(for_gaps, is_gap)
@@ -127,10 +183,11 @@ pub fn write(words: [Word], indent: Length, tail: Length?, rules: Rules) -> Line
   var written = List<WrittenWord>()
   for at, word in words {
     invariant every done, each in written { each.blank_before == blanks[done] + gap_extras[done] }
+    invariant written.sum(each => each.widening.sum()) == word_extras[..at].sum()
     invariant written.sum(each => measured_word(each))
       == blanks[..at].sum()
         + gap_extras[..at].sum()
-        + words[..at].sum(each => each.width())
+        + words[..at].sum(each => width_of(each))
         + word_extras[..at].sum()
 
     written.push(widen(word, blanks[at] + gap_extras[at], word_extras[at]))

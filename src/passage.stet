@@ -11,8 +11,30 @@ pub data Word {
 }
 
 pub fn Word.text(self) -> Text { @letters.map(letter => letter.text).join("") }
-pub fn Word.width(self) -> Int { @letters.sum(letter => letter.width) }
-pub fn Word.allowance(self) -> Int { @letters.sum(letter => letter.allowance) }
+
+pub spec fn width_of(word: Word) -> Int {
+  claim result >= 0
+
+  word.letters.sum(letter => letter.width)
+}
+
+pub spec fn allowance_of(word: Word) -> Int {
+  claim result >= 0
+
+  word.letters.sum(letter => letter.allowance)
+}
+
+pub fn Word.width(self) -> Int {
+  claim result == width_of(self)
+
+  @letters.sum(letter => letter.width)
+}
+
+pub fn Word.allowance(self) -> Int {
+  claim result == allowance_of(self)
+
+  @letters.sum(letter => letter.allowance)
+}
 
 // The code points help with vowel points and other marks that are hard to see.
 fn unmeasured(letter: Str, word: Str) -> Text {

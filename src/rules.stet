@@ -29,6 +29,7 @@ pub fn Form.word(self) -> Str {
 // A kind of section gap. Its first form is the usual one. Each of the others is a fallback, for a
 // line that has no room for the forms before it.
 pub data Gap { name: Text, forms: List<Form> }
+  where every at in 1..forms.size { forms[at] is not :inside(_) }
 
 pub data Column { width: Width, lines: Count }
 
