@@ -1,6 +1,10 @@
 // The places where a line may end, given where it starts, and what each choice costs.
+part proofs/breaks
+
+import ./layout
 import ./length { Length }
-import ./passage { Word }
+import ./line
+import ./passage { Word, allowance_of, width_of }
 import ./rules { Form, Gap, Rules }
 
 // A line starts at a word, after a gap of at least `indent` if that isn't 0.
@@ -55,6 +59,8 @@ pub fn starts_at(word: Size, words: [Word]) -> List<Start> {
 
 // The form that a gap takes if `spare` is left of the line before it: the first that has room.
 fn form_for(gap: Gap, spare: Int, next: Word) -> Form? {
+  claim result == layout.first_with_room(gap, spare, next)
+
   gap.forms.first_where(form => match form {
     :inside(width) => spare >= width + next.width()
     :line_end(width) => spare >= width
@@ -64,9 +70,21 @@ fn form_for(gap: Gap, spare: Int, next: Word) -> Form? {
 
 // Lists every line that can be written from `start`. None of them runs on past a column's head.
 pub fn lines_from(start: Start, words: [Word], rules: Rules) -> List<Break> {
+  claim every choice in result {
+    choice.start == start and layout.is_line(choice, words, rules)
+  }
+
   var found = List<Break>(), spare = rules.column.width - start.indent
   var allowance = 0, has_gap = start.indent > 0
   for at in start.word..words.size {
+    invariant every choice in found {
+      choice.start == start and layout.is_line(choice, words, rules)
+    }
+
+    invariant if start.word <= at <= words.size {
+      is_running(start, at, spare, allowance, has_gap, words, rules)
+    }
+
     word = words[at]
     spare -= word.width()
     allowance += word.allowance()

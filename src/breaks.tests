@@ -1,5 +1,4 @@
 import ./fixtures { small_rules, words_of }
-import ./line
 
 const gaps = """
   gap p line-end 3
