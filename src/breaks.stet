@@ -45,16 +45,13 @@ pub fn Ending.tail(self) -> Length? {
   }
 }
 
-// The ways in which a line can start at a word.
-pub fn starts_at(word: Size, words: [Word]) -> List<Start> {
-  var starts: List<Start> = [Start { word }]
-  if word > 0 and words[word - 1].gap_after is some(gap) {
-    for form in gap.forms {
-      if form is :indent(indent) { starts.push(Start { word, indent }) }
-    }
-  }
+// The indent that a line can have if it starts at this word, or 0 if there's no such gap before it.
+pub fn indent_at(word: Int, words: [Word]) -> Length {
+  claim result == layout.indent_at(word, words)
 
-  starts
+  if word == 0 { return 0 }
+  gap = words[word - 1].gap_after else return 0
+  if gap.forms.first_where(form => form is :indent(_)) is some(:indent(width)) { width } else { 0 }
 }
 
 // The form that a gap takes if `spare` is left of the line before it: the first that has room.

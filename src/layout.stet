@@ -1,8 +1,8 @@
 // What counts as a layout of the passage, and what it costs. Only claims use this.
-import ./breaks { Break, Ending }
+import ./breaks { Break, Ending, Start }
 import ./line
 import ./passage { Word, width_of }
-import ./rules { Form, Gap, Rules }
+import ./rules { Count, Form, Gap, Rules }
 
 // Whether a gap could take this form, if `spare` is left of the line before it.
 pub spec fn has_room(form: Form, spare: Int, next: Word) -> Bool {
@@ -17,6 +17,14 @@ pub spec fn has_room(form: Form, spare: Int, next: Word) -> Bool {
 pub spec fn first_with_room(gap: Gap, spare: Int, next: Word) -> Form? {
   at = gap.forms.find_where(form => has_room(form, spare, next)) else return none
   gap.forms[at]
+}
+
+// The indent that a gap before this word may have. It's 0 if there's none.
+pub spec fn indent_at(word: Int, words: [Word]) -> Int {
+  if not (0 < word <= words.size) { return 0 }
+  gap = words[word - 1].gap_after else return 0
+  at = gap.forms.find_where(form => form is :indent(_)) else return 0
+  if gap.forms[at] is :indent(least) { least } else { 0 }
 }
 
 // How a line has to end if it stops before the word at `end`. It's none if it can't stop there.
@@ -48,4 +56,53 @@ pub spec fn is_line(choice: Break, words: [Word], rules: Rules) -> Bool {
     and choice.ending == ending_before(choice.end, line.spare_room(held, indent, rules), words)
     and choice.cost.fallbacks == fallbacks(choice.ending, words[choice.end - 1])
     and choice.cost.unevenness == widening * widening
+}
+
+// How many ruled lines this takes, with the blank ones after it.
+pub spec fn height(choice: Break) -> Int {
+  claim result >= 1
+
+  if choice.ending is :gap(:blank_lines(count)) { 1 + count } else { 1 }
+}
+
+// A head opens a column, and so may any word that has the custom's letter.
+pub spec fn may_start(word: Word, lines_above: Int, rules: Rules) -> Bool {
+  if lines_above % rules.column.lines != 0 { return not word.is_head }
+  letter = rules.opening_letter else return true
+  word.is_head or lines_above == 0 or word.letters[0].text == letter
+}
+
+// The blank lines after this one are in the same column.
+pub spec fn stays_in_column(choice: Break, lines_above: Int, column_lines: Count) -> Bool {
+  lines_above % column_lines + height(choice) <= column_lines
+}
+
+// The plan writes all the rest of the passage from `start`, below this many lines.
+pub spec fn finishes(
+  plan: [Break],
+  start: Start,
+  lines_above: Int,
+  words: [Word],
+  rules: Rules,
+) -> Bool {
+  decreases plan.size
+
+  if plan.size == 0 {
+    return start.word == words.size
+      and start.indent == 0
+      and (not rules.must_end_on_last_line or lines_above % rules.column.lines == 0)
+  }
+
+  first = plan[0]
+  first.start == start
+    and is_line(first, words, rules)
+    and may_start(words[start.word], lines_above, rules)
+    and stays_in_column(first, lines_above, rules.column.lines)
+    and finishes(plan[1..], first.next_start(), lines_above + height(first), words, rules)
+}
+
+pub spec fn length(plan: [Break]) -> Int { plan.sum(choice => height(choice)) }
+
+pub spec fn is_layout(plan: [Break], words: [Word], rules: Rules) -> Bool {
+  finishes(plan, Start { word: 0 }, 0, words, rules)
 }

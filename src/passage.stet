@@ -8,7 +8,7 @@ pub data Word {
   source_line: Int,  // where it is in the text file
   is_head: Bool = false,
   gap_after: Gap? = none,
-}
+} where letters.size > 0
 
 pub fn Word.text(self) -> Text { @letters.map(letter => letter.text).join("") }
 

@@ -82,13 +82,13 @@ fn check_against_model(seed: Int, most_columns: Int) -> Text {
   case = model.random_case(seed)
   rules = rules_file.read(case.rules_file())
   layouts = case.layouts()
-  shortest = layouts.map(layout => layout.columns).min() else {
+  shortest = layouts.map(tried => tried.columns).min() else {
     expect planned(case.text_file(), rules, most_columns) fails NoPlan.stuck(_)
     return "stuck"
   }
 
-  fitting = layouts.filter(layout => layout.columns <= most_columns)
-  best = fitting.map(layout => (layout.fallbacks, layout.unevenness)).min() else {
+  fitting = layouts.filter(tried => tried.columns <= most_columns)
+  best = fitting.map(tried => (tried.fallbacks, tried.unevenness)).min() else {
     _ = planned(case.text_file(), rules, most_columns) catch no_plan {
       expect no_plan == :too_long(shortest)
       return "too long"
@@ -98,11 +98,11 @@ fn check_against_model(seed: Int, most_columns: Int) -> Text {
   }
 
   picture = planned(case.text_file(), rules, most_columns)
-  expect fitting.any(layout => {
-    layout.picture == picture and (layout.fallbacks, layout.unevenness) == best
+  expect fitting.any(tried => {
+    tried.picture == picture and (tried.fallbacks, tried.unevenness) == best
   })
 
-  is_cramped = layouts.any(layout => (layout.fallbacks, layout.unevenness) < best)
+  is_cramped = layouts.any(tried => (tried.fallbacks, tried.unevenness) < best)
   if is_cramped { "cramped" } else { "best" }
 }
 

@@ -1,0 +1,201 @@
+// The search's states for one start of a line: the cheapest way to reach it below each number of
+// lines.
+import ./breaks { Break, Cost }
+import ./layout
+import ./rules { Count }
+
+// Item i of each list is for `fewest_lines + i` lines above the start.
+pub type States {
+  pub readonly fewest_lines: Int = 0,
+  pub readonly costs: List<Cost?> = [],
+  reached_by: List<u32?> = [],  // the previous line's place in the list of candidates
+  forgotten: ProofOnly<List<Cost?>> = proof_only([]),
+}
+  claim 0 <= @fewest_lines and @fewest_lines + @reached_by.size <= Int.max_value()
+  claim @costs.size + @forgotten.size == @reached_by.size
+    and (@costs.size == 0 or @forgotten.size == 0)
+
+pub spec fn States.has_costs(self) -> Bool { @forgotten.size == 0 }
+
+// What it costs to get here below this many lines, if there's a way.
+pub spec fn States.cost_at(self, lines: Int) -> Cost? {
+  claim if result is not none { 0 <= lines < Int.max_value() }
+
+  at = lines - @fewest_lines
+  if 0 <= at < @costs.size {
+    @costs[at]
+  } else if 0 <= at < @forgotten.size {
+    @forgotten[at]
+  } else {
+    none
+  }
+}
+
+pub spec fn States.way_at(self, lines: Int) -> u32? {
+  at = lines - @fewest_lines
+  if 0 <= at < @reached_by.size { @reached_by[at] } else { none }
+}
+
+pub spec fn is_sum(total: Cost, a: Cost, b: Cost) -> Bool {
+  total.fallbacks == a.fallbacks + b.fallbacks and total.unevenness == a.unevenness + b.unevenness
+}
+
+pub fn States.unreached() -> States {
+  claim result.has_costs() and every lines: Int { result.cost_at(lines) is none }
+
+  States {}
+}
+
+// The start of the passage, which has no lines above it and costs nothing.
+pub fn States.first() -> States {
+  claim result.has_costs()
+  claim every lines: Int {
+    result.cost_at(lines) == if lines == 0 { some(Cost {}) } else { none }
+  }
+
+  States { costs: [Cost {}], reached_by: [none] }
+}
+
+pub fn States.way(self, lines: Int) -> u32? {
+  claim result == @way_at(lines)
+
+  @reached_by[lines - @fewest_lines]
+}
+
+// Frees the costs, which are most of the memory. The way back is kept.
+pub fn States.forget_costs(edit self) {
+  proved require @has_costs()
+  claim every lines: Int {
+    @cost_at(lines) == (old self).cost_at(lines) and @way_at(lines) == (old self).way_at(lines)
+  }
+
+  @forgotten = proof_only(@costs)
+  @costs = []
+}
+
+// Makes room for the states from `low` lines up to, but not including, `high`.
+fn States.cover(edit self, low: Int, high: Int) {
+  proved require @has_costs() and 0 <= low <= high
+  claim @has_costs() and @fewest_lines <= low and high <= @fewest_lines + @costs.size
+  claim every lines: Int {
+    @cost_at(lines) == (old self).cost_at(lines) and @way_at(lines) == (old self).way_at(lines)
+  }
+
+  if @costs.is_empty() { @fewest_lines = low }
+  if low < @fewest_lines {
+    @costs = List.filled(@fewest_lines - low, none) + @costs
+    @reached_by = List.filled(@fewest_lines - low, none) + @reached_by
+    @fewest_lines = low
+  }
+
+  @costs.grow_to(high - @fewest_lines, none)
+  @reached_by.grow_to(high - @fewest_lines, none)
+}
+
+// Drops the states whose number of lines isn't allowed. It also drops any that's no cheaper than a
+// state on the same line of an earlier column, since whatever can follow one can follow the other.
+pub fn States.prune(edit self, column_lines: Count, is_allowed: fn(Int) -> Bool) {
+  proved require @has_costs()
+  claim @has_costs()
+  claim every lines: Int {
+    if @cost_at(lines) is not none {
+      is_allowed(lines)
+        and @cost_at(lines) == (old self).cost_at(lines)
+        and @way_at(lines) == (old self).way_at(lines)
+    }
+  }
+
+  for first in 0..min(column_lines, @costs.size) {
+    invariant @costs.size == old @costs.size
+    invariant every at, cost in @costs {
+      cost is none
+        or (cost == (old @costs)[at]
+          and (at % column_lines >= first or is_allowed(@fewest_lines + at)))
+    }
+
+    var cheapest: Cost? = none, at = first
+    while at < @costs.size {
+      invariant @costs.size == old @costs.size and at >= 0 and at % column_lines == first
+      invariant every other, cost in @costs {
+        cost is none
+          or (cost == (old @costs)[other]
+            and (other % column_lines > first
+              or (other % column_lines == first and other >= at)
+              or is_allowed(@fewest_lines + other)))
+      }
+
+      if @costs[at] is some(cost) {
+        if is_allowed(@fewest_lines + at) and is_cheaper(cost, cheapest) {
+          cheapest = cost
+        } else {
+          @costs[at] = none
+        }
+      }
+
+      at += column_lines
+    }
+  }
+
+  low = @costs.find_where(cost => cost is not none) else 0
+  high = (@costs.find_last_where(cost => cost is not none) else -1) + 1
+  @fewest_lines += low
+  @costs = copy @costs[low..high]
+  @reached_by = copy @reached_by[low..high]
+}
+
+pub fn is_cheaper(cost: Cost, other: Cost?) -> Bool {
+  if other is some(known) { cost < known } else { true }
+}
+
+// The state is as it was, or else it's now reached from `before` by this line.
+pub spec fn is_kept_or_reached(
+  now: States,
+  was: States,
+  lines: Int,
+  before: States,
+  line: Break,
+  id: u32,
+  column_lines: Count,
+) -> Bool {
+  above = lines - layout.height(line)
+  (now.cost_at(lines) == was.cost_at(lines) and now.way_at(lines) == was.way_at(lines))
+    or (now.way_at(lines) == id
+      and now.cost_at(lines) is some(cost)
+      and before.cost_at(above) is some(earlier)
+      and is_sum(cost, earlier, line.cost)
+      and layout.stays_in_column(line, above, column_lines))
+}
+
+// Offers these states each way of reaching them from `before` by one more line.
+pub fn States.reach(edit self, before: States, line: Break, id: u32, column_lines: Count) {
+  proved require @has_costs() and before.has_costs()
+  claim @has_costs()
+  claim every lines: Int {
+    is_kept_or_reached(self, old self, lines, before, line, id, column_lines)
+  }
+
+  blank_lines = line.blank_lines()
+  low = before.fewest_lines + 1 + blank_lines
+  @cover(low, low + before.costs.size)
+  for at, known in before.costs {
+    invariant @has_costs()
+      and @fewest_lines <= low
+      and low + before.costs.size <= @fewest_lines + @costs.size
+    invariant every lines: Int {
+      is_kept_or_reached(self, old self, lines, before, line, id, column_lines)
+    }
+
+    cost = (known else continue).plus(line.cost)
+
+    // Blank lines at the top of a column would look like its margin, so they can't run over.
+    if blank_lines > 0 and (before.fewest_lines + at) % column_lines + blank_lines >= column_lines {
+      continue
+    }
+
+    target = low + at - @fewest_lines
+    if is_cheaper(cost, @costs[target]) {
+      @costs[target] = cost
+      @reached_by[target] = id
+    }
+  }
+}
