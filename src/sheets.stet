@@ -1,4 +1,6 @@
 // Groups the columns onto the scribe's sheets of parchment.
+part proofs/sheets
+
 import ./rules { Rules, Width }
 
 // `index` is the sheet's place among those that the rules list.
@@ -12,6 +14,7 @@ pub fn width_for(columns: Int, rules: Rules) -> Int {
 // The most columns that a sheet of this width may hold.
 fn room(width: Width, rules: Rules) -> Int {
   claim 0 <= result <= rules.parchment.most_columns
+  claim result == rules.parchment.most_columns or width_for(result + 1, rules) > width
   claim every columns in 1..=result { width_for(columns, rules) <= width }
 
   usable = width - 2 * rules.parchment.margin + rules.parchment.gutter
@@ -22,6 +25,8 @@ fn room(width: Width, rules: Rules) -> Int {
 // The most columns that all the parchment can hold. Only the scroll's last sheet may have fewer
 // than the usual number, so just one of the narrow sheets counts.
 pub fn capacity(rules: Rules) -> Int {
+  claim result >= 0
+
   rooms = rules.parchment.sheets.map(width => room(width, rules))
   fewest = rules.parchment.fewest_columns
   rooms.filter(each => each >= fewest).sum() + (rooms.filter(each => each < fewest).max() else 0)
@@ -46,11 +51,20 @@ pub spec fn is_grouping(used: [Sheet], columns: Int, rules: Rules) -> Bool {
 // Fills the sheets in the order that they're listed. Returns none if they can't hold the columns.
 pub fn group(columns: Size, rules: Rules) -> List<Sheet>? {
   claim if result is some(used) { is_grouping(used, columns, rules) }
+  claim (result is not none) == (columns <= capacity(rules))
 
   fewest = rules.parchment.fewest_columns
   var used = List<Sheet>(), left = Int(columns)
   for index, width in rules.parchment.sheets {
     invariant left >= 0 and used.sum(sheet => sheet.columns) + left == columns
+    invariant left == max(
+      columns
+        - rules.parchment.sheets[..index]
+          .map(each => room(each, rules))
+          .filter(each => each >= fewest)
+          .sum(),
+      0,
+    )
     invariant every sheet in used {
       fits(sheet, rules) and (left == 0 or sheet.columns >= fewest)
     }
@@ -76,4 +90,31 @@ pub fn group(columns: Size, rules: Rules) -> List<Sheet>? {
   }
 
   used
+}
+
+// No other way of using the sheets holds more columns than `capacity` says.
+pub proof fn no_grouping_holds_more(used: [Sheet], columns: Int, rules: Rules) {
+  require is_grouping(used, columns, rules)
+  claim columns <= capacity(rules)
+
+  fewest = rules.parchment.fewest_columns
+  rooms = rules.parchment.sheets.map(width => room(width, rules))
+  prove every sheet in used { sheet.columns <= rooms[sheet.index] } by {
+    fits_in_room(sheet, rules)
+  }
+
+  prove rooms.filter(each => each >= fewest).sum()
+    == rooms.sum(each => if each >= fewest { each } else { 0 })
+  wide = rooms.map(each => if each >= fewest { each } else { 0 })
+  if used.size > 0 {
+    last = used[used.size - 1]
+    if rooms[last.index] >= fewest {
+      holds_no_more(used, wide)
+    } else {
+      holds_no_more(used[..used.size - 1], wide)
+      prove columns <= wide.sum() + last.columns
+      prove rooms.filter(each => each < fewest).has(rooms[last.index])
+      prove (rooms.filter(each => each < fewest).max() else 0) >= rooms[last.index]
+    }
+  }
 }
