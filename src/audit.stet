@@ -1,13 +1,15 @@
-// A second look at each draft's fixed points and gaps before it's shown. It goes only by what would
-// be on the parchment, and shares no code with the search.
+// What it means for a draft to keep its fixed points and gaps. It goes only by what would be on the
+// parchment, and shares no code with the search. It's for claims, and `draft.make` is proved to
+// meet it.
 import ./draft { Row }
 import ./line { WrittenWord }
+import ./passage { Word, width_of }
 import ./rules { Form, Gap, Rules }
 
 // What's blank between the last word of one line and the next word.
-data Interval { rest_of_line: Int, whole_lines: Int, indent: Int }
+pub spec data Interval { rest_of_line: Int, whole_lines: Int, indent: Int }
 
-fn has_form(interval: Interval, form: Form) -> Bool {
+spec fn has_form(interval: Interval, form: Form) -> Bool {
   match form {
     :inside(_) => false
     :line_end(least) =>
@@ -17,62 +19,62 @@ fn has_form(interval: Interval, form: Form) -> Bool {
   }
 }
 
-fn had_room_for(interval: Interval, form: Form, next: WrittenWord) -> Bool {
+spec fn had_room_for(rest_of_line: Int, form: Form, next: Word) -> Bool {
   match form {
-    :inside(least) => interval.rest_of_line >= least + next.word.width()
-    :line_end(least) => interval.rest_of_line >= least
+    :inside(least) => rest_of_line >= least + width_of(next)
+    :line_end(least) => rest_of_line >= least
     :indent(_) | :blank_lines(_) => true
   }
 }
 
-fn is_allowed(interval: Interval, gap: Gap?, next: WrittenWord) -> Bool {
+pub spec fn is_allowed(interval: Interval, gap: Gap?, next: Word) -> Bool {
   required = gap else return interval == Interval { rest_of_line: 0, whole_lines: 0, indent: 0 }
-  form = required.forms.first_where(each => had_room_for(interval, each, next)) else return false
-  has_form(interval, form)
+  at = required.forms.find_where(form => had_room_for(interval.rest_of_line, form, next))
+    else return false
+  has_form(interval, required.forms[at])
 }
 
-// Gaps inside a line aren't checked here, since `line.write` is proved to keep them.
-fn keeps_gaps(rows: [Row]) -> Bool {
-  var gap: Gap? = none, rest_of_line = 0, whole_lines = 0
-  for row in rows {
-    words = row.line.words
-    if words.is_empty() {
-      whole_lines += 1
-      continue
-    }
+pub spec fn is_blank(row: Row) -> Bool { row.line.words.size == 0 }
 
-    interval = Interval { rest_of_line, whole_lines, indent: words[0].blank_before }
-    if not is_allowed(interval, gap, words[0]) { return false }
-    gap = words[words.size - 1].word.gap_after
-    rest_of_line = row.line.blank_after
-    whole_lines = 0
+// Whether the blank before a line's first word is right, given the rows above it. Gaps inside a
+// line are covered by `line.is_well_written`.
+pub spec fn keeps_gap(above: [Row], first: WrittenWord) -> Bool {
+  at = above.find_last_where(row => not is_blank(row))
+    else return above.size == 0 and first.blank_before == 0
+  before = above[at].line
+  last = before.words.last() else return false
+  interval = Interval {
+    rest_of_line: before.blank_after,
+    whole_lines: above.size - at - 1,
+    indent: first.blank_before,
   }
 
-  whole_lines == 0
+  is_allowed(interval, last.word.gap_after, first.word)
 }
 
-fn may_open_later_column(first: WrittenWord, rules: Rules) -> Bool {
+spec fn may_open_later_column(first: Word, rules: Rules) -> Bool {
   letter = rules.opening_letter else return true
-  first.word.is_head or first.word.letters[0].text == letter
+  first.is_head or first.letters[0].text == letter
 }
 
-fn keeps_openings(rows: [Row], rules: Rules) -> Bool {
-  for number, row in rows {
-    is_top = number % rules.column.lines == 0
-    for at, written in row.line.words {
-      if written.word.is_head and not (is_top and at == 0) { return false }
+pub spec fn keeps_openings(row: Row, number: Int, rules: Rules) -> Bool {
+  is_top = number % rules.column.lines == 0
+  words = row.line.words
+  (every at, written in words { not written.word.is_head or (is_top and at == 0) })
+    and if is_top {
+      words.size > 0 and (number == 0 or may_open_later_column(words[0].word, rules))
     }
+}
 
-    if is_top {
-      first = row.line.words.first() else return false
-      if number > 0 and not may_open_later_column(first, rules) { return false }
-    }
+pub spec fn keeps_each_row(rows: [Row], rules: Rules) -> Bool {
+  every number, row in rows {
+    keeps_openings(row, number, rules)
+      and (is_blank(row) or keeps_gap(rows[..number], row.line.words[0]))
   }
-
-  true
 }
 
-pub fn keeps_traditions(rows: [Row], rules: Rules) -> Bool {
-  ends_well = not rules.must_end_on_last_line or rows.size % rules.column.lines == 0
-  ends_well and keeps_openings(rows, rules) and keeps_gaps(rows)
+pub spec fn keeps_traditions(rows: [Row], rules: Rules) -> Bool {
+  keeps_each_row(rows, rules)
+    and (rows.size == 0 or not is_blank(rows[rows.size - 1]))
+    and (not rules.must_end_on_last_line or rows.size % rules.column.lines == 0)
 }

@@ -1,7 +1,10 @@
 // The finished layout: every line of the scroll, and the sheets that hold its columns.
+part proofs/draft
+
 import ./audit
-import ./breaks { Break, Ending }
-import ./line { Line }
+import ./breaks { Break, Ending, Start }
+import ./layout
+import ./line { Line, WrittenWord }
 import ./passage { Word }
 import ./rules { Rules }
 import ./search
@@ -17,24 +20,58 @@ spec fn words_in(rows: [Row]) -> [Word] {
   rows.flat_map(row => row.line.words.map(written => written.word))
 }
 
-fn write_rows(plan: [Break], words: [Word], rules: Rules) -> List<Row> {
-  claim words_in(result) == words
-  claim every row in result { line.is_well_written(row.line, rules) }
+// Adds one line of the plan, and any blank lines after it.
+fn add_rows(edit rows: List<Row>, choice: Break, words: [Word], rules: Rules) {
+  proved require is_ready_for(rows, choice.start, words, rules)
+    and layout.is_line(choice, words, rules)
+  proved require layout.may_start(words[choice.start.word], rows.size, rules)
+  proved require layout.stays_in_column(choice, rows.size, rules.column.lines)
+  claim is_ready_for(rows, choice.next_start(), words, rules)
+  claim rows.size == old rows.size + layout.height(choice)
 
-  var rows = List<Row>(), done: Size = 0
-  for choice in plan {
-    invariant done <= words.size and words_in(rows) == words[..done]
+  held = words[choice.start.word..choice.end]
+  written = line.write(held, choice.start.indent, choice.ending.tail(), rules)
+    else panic("the search only chooses lines that can be written")
+  row = Row { line: written, ending: choice.ending }
+  prove every at, each in row.line.words { each.word == words[choice.start.word + at] }
+  prove audit.keeps_openings(row, rows.size, rules)
+  prove audit.keeps_gap(rows, row.line.words[0])
+  proof keeps_one_more(rows, row, rules)
+  rows.push(row)
+  spec with_words = rows
 
-    written = line.write(words[done..choice.end], choice.start.indent, choice.ending.tail(), rules)
-      else panic("the search only chooses lines that can be written")
-    rows.push(Row { line: written, ending: choice.ending })
-    done = choice.end
+  blank = Row { line: Line { words: [], blank_after: rules.column.width }, ending: choice.ending }
+  for done in 0..choice.blank_lines() {
+    invariant rows.size == with_words.size + done and rows[..with_words.size] == with_words
+    invariant every at in with_words.size..rows.size { audit.is_blank(rows[at]) }
+    invariant is_right_so_far(rows, words[..choice.end], rules)
 
-    blank = Line { words: [], blank_after: rules.column.width }
-    for _ in 0..choice.blank_lines() { rows.push(Row { line: blank, ending: choice.ending }) }
+    prove rows.size % rules.column.lines == old rows.size % rules.column.lines + 1 + done
+    proof keeps_one_more(rows, blank, rules)
+    rows.push(blank)
   }
 
-  if done != words.size { panic("a plan goes on to the last word") }
+  proof leaves_right_gap(rows, old rows.size, choice, words, rules)
+}
+
+fn write_rows(plan: [Break], words: [Word], rules: Rules) -> List<Row> {
+  proved require layout.is_layout(plan, words, rules)
+  claim words_in(result) == words
+  claim every row in result { line.is_well_written(row.line, rules) }
+  claim audit.keeps_traditions(result, rules)
+  claim result.size == layout.length(plan)
+
+  var rows = List<Row>()
+  spec var start = Start { word: 0 }
+  for at, choice in plan {
+    invariant is_ready_for(rows, start, words, rules) and rows.size == layout.length(plan[..at])
+    invariant layout.finishes(plan[at..], start, rows.size, words, rules)
+
+    prove plan[at..][1..] == plan[at + 1..]
+    add_rows(edit rows, choice, words, rules)
+    spec start = choice.next_start()
+  }
+
   rows
 }
 
@@ -51,7 +88,6 @@ pub fn make(words: [Word], rules: Rules) -> Draft {
 
   plan = search.best_plan(words, rules, sheets.capacity(rules))
   rows = write_rows(plan, words, rules)
-  if not audit.keeps_traditions(rows, rules) { panic("the search keeps the fixed points and gaps") }
   used = sheets.group(rows.size.ceil_div(rules.column.lines), rules)
     else panic("the search stays within the parchment")
   Draft { rows, sheets: used }

@@ -12,7 +12,7 @@ test "a draft has its rows and the sheets for them" {
   expect draft.sheets == [Sheet { index: 0, columns: 2 }, Sheet { index: 1, columns: 1 }]
 }
 
-test "every layout that's found can be written, and passes the audit" {
+test "every layout that's found can be written" {
   set_time_limit(120s)
   for seed in 0..2000 {
     case = model.random_case(seed)

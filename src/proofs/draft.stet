@@ -1,0 +1,53 @@
+part of draft
+
+spec fn is_right_so_far(rows: [Row], words: [Word], rules: Rules) -> Bool {
+  words_in(rows) == words
+    and (every row in rows { line.is_well_written(row.line, rules) })
+    and audit.keeps_each_row(rows, rules)
+}
+
+// The rows hold the words before `start`, and leave the right blank for a line that starts there.
+spec fn is_ready_for(rows: [Row], start: Start, words: [Word], rules: Rules) -> Bool {
+  if start.word > words.size or not is_right_so_far(rows, words[..start.word], rules) {
+    return false
+  }
+
+  if start.word == words.size {
+    return rows.size == 0 or not audit.is_blank(rows[rows.size - 1])
+  }
+
+  every first: WrittenWord {
+    if begins(first, start, words[start.word]) { audit.keeps_gap(rows, first) }
+  }
+}
+
+spec fn begins(first: WrittenWord, start: Start, word: Word) -> Bool {
+  first.word == word
+    and if start.indent == 0 { first.blank_before == 0 } else { first.blank_before >= start.indent }
+}
+
+proof fn keeps_one_more(rows: [Row], row: Row, rules: Rules) {
+  require audit.keeps_each_row(rows, rules), audit.keeps_openings(row, rows.size, rules)
+  require audit.is_blank(row) or audit.keeps_gap(rows, row.line.words[0])
+  claim audit.keeps_each_row(rows + [row], rules)
+
+  prove every number in 0..=rows.size { (rows + [row])[..number] == rows[..number] }
+}
+
+// The row at `at` was written from `choice`, and only its blank lines follow it.
+proof fn leaves_right_gap(rows: [Row], at: Int, choice: Break, words: [Word], rules: Rules) {
+  require layout.is_line(choice, words, rules), is_right_so_far(rows, words[..choice.end], rules)
+  require 0 <= at and rows.size == at + layout.height(choice)
+  require every later in at + 1..rows.size { audit.is_blank(rows[later]) }
+  require rows[at].line.words.last() is some(last) and last.word == words[choice.end - 1]
+  require rows[at].line.blank_after
+    == if choice.ending is :flush {
+      0
+    } else {
+      line.spare_room(words[choice.start.word..choice.end], choice.start.indent, rules)
+    }
+
+  claim is_ready_for(rows, choice.next_start(), words, rules)
+
+  prove rows.find_last_where(row => not audit.is_blank(row)) == at
+}
