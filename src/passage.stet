@@ -118,6 +118,19 @@ pub spec fn is_reading_of(words: [Word], lines: [source.Line], rules: Rules) -> 
     and every word in words { is_as_ruled(word, rules) }
 }
 
+proof fn gap_adds_its_marker(earlier: [Word], words: [Word], token: Str) {
+  require earlier.last() is some(was)
+    and was.gap_after is none
+    and words.last() is some(now)
+    and now.letters == was.letters
+    and now.is_head == was.is_head
+    and now.gap_after is some(gap)
+    and token.bytes == "\{{gap.name}}".bytes
+  require words[..words.size - 1] == earlier[..earlier.size - 1]
+  claim words.flat_map(word => tokens_of(word))
+    == earlier.flat_map(word => tokens_of(word)) + [token.bytes]
+}
+
 // Reads the text file. `{head}` marks the next word as a column's head, and any other name in
 // braces is a section gap.
 pub fn read(file: Str, rules: Rules) -> List<Word> {
@@ -139,9 +152,14 @@ pub fn read(file: Str, rules: Rules) -> List<Word> {
       invariant words.flat_map(word => tokens_of(word)) + head_marker(is_head)
         == lines[..line_at].flat_map(each => tokens_on(each)) + tokens_on(line)[..at]
 
+      // These steps follow the one token that's added, which makes the proof much quicker.
+      spec earlier = words
+      prove tokens_on(line)[..at + 1] == tokens_on(line)[..at] + [token.bytes]
       name = marker_name(token) else {
         letters = measure(token, line.number, rules)
         words.push(Word { letters, source_line: line.number, is_head })
+        prove words.flat_map(word => tokens_of(word))
+          == earlier.flat_map(word => tokens_of(word)) + head_marker(is_head) + [token.bytes]
         is_head = false
         continue
       }
@@ -158,6 +176,7 @@ pub fn read(file: Str, rules: Rules) -> List<Word> {
       edit before = words.last() else fail misplaced_gap(name, line.number)
       if before.gap_after is not none { fail misplaced_gap(name, line.number) }
       before.gap_after = Gap { name, forms: gap.forms }
+      proof gap_adds_its_marker(earlier, words, token)
     }
   }
 
