@@ -65,11 +65,28 @@ fn form_for(gap: Gap, spare: Int, next: Word) -> Form? {
   })
 }
 
+// No line is missing that begins at `start` and ends by `end`.
+pub spec fn has_every_line(
+  found: [Break],
+  start: Start,
+  end: Int,
+  words: [Word],
+  rules: Rules,
+) -> Bool {
+  every choice: Break {
+    if choice.start == start and choice.end <= end and layout.is_line(choice, words, rules) {
+      found.has(choice)
+    }
+  }
+}
+
 // Lists every line that can be written from `start`. None of them runs on past a column's head.
 pub fn lines_from(start: Start, words: [Word], rules: Rules) -> List<Break> {
   claim every choice in result {
     choice.start == start and layout.is_line(choice, words, rules)
   }
+
+  claim has_every_line(result, start, words.size, words, rules)
 
   var found = List<Break>(), spare = rules.column.width - start.indent
   var allowance = 0, has_gap = start.indent > 0
@@ -78,10 +95,12 @@ pub fn lines_from(start: Start, words: [Word], rules: Rules) -> List<Break> {
       choice.start == start and layout.is_line(choice, words, rules)
     }
 
+    invariant has_every_line(found, start, at, words, rules)
     invariant if start.word <= at <= words.size {
       is_running(start, at, spare, allowance, has_gap, words, rules)
     }
 
+    proof longer_lines_need_room(start, at, words, rules)
     word = words[at]
     spare -= word.width()
     allowance += word.allowance()

@@ -20,6 +20,18 @@ spec fn words_in(rows: [Row]) -> [Word] {
   rows.flat_map(row => row.line.words.map(written => written.word))
 }
 
+spec fn fallbacks_on(row: Row) -> Int {
+  last = row.line.words.last() else return 0
+  layout.fallbacks(row.ending, last.word)
+}
+
+spec fn unevenness_of(row: Row) -> Int { line.widening_of(row.line) * line.widening_of(row.line) }
+
+// The same as `layout.rank`, but going by how far the letters were really widened.
+spec fn rank(rows: [Row]) -> (Int, Int, Int) {
+  (rows.sum(row => fallbacks_on(row)), rows.sum(row => unevenness_of(row)), rows.size)
+}
+
 // Adds one line of the plan, and any blank lines after it.
 fn add_rows(edit rows: List<Row>, choice: Break, words: [Word], rules: Rules) {
   proved require is_ready_for(rows, choice.start, words, rules)
@@ -28,6 +40,8 @@ fn add_rows(edit rows: List<Row>, choice: Break, words: [Word], rules: Rules) {
   proved require layout.stays_in_column(choice, rows.size, rules.column.lines)
   claim is_ready_for(rows, choice.next_start(), words, rules)
   claim rows.size == old rows.size + layout.height(choice)
+  claim rank(rows).0 == rank(old rows).0 + choice.cost.fallbacks
+  claim rank(rows).1 == rank(old rows).1 + choice.cost.unevenness
 
   held = words[choice.start.word..choice.end]
   written = line.write(held, choice.start.indent, choice.ending.tail(), rules)
@@ -44,6 +58,7 @@ fn add_rows(edit rows: List<Row>, choice: Break, words: [Word], rules: Rules) {
   for done in 0..choice.blank_lines() {
     invariant rows.size == with_words.size + done and rows[..with_words.size] == with_words
     invariant every at in with_words.size..rows.size { audit.is_blank(rows[at]) }
+    invariant rank(rows).0 == rank(with_words).0 and rank(rows).1 == rank(with_words).1
     invariant is_right_so_far(rows, words[..choice.end], rules)
 
     prove rows.size % rules.column.lines == old rows.size % rules.column.lines + 1 + done
@@ -59,12 +74,12 @@ fn write_rows(plan: [Break], words: [Word], rules: Rules) -> List<Row> {
   claim words_in(result) == words
   claim every row in result { line.is_well_written(row.line, rules) }
   claim audit.keeps_traditions(result, rules)
-  claim result.size == layout.length(plan)
+  claim rank(result) == layout.rank(plan)
 
   var rows = List<Row>()
   spec var start = Start { word: 0 }
   for at, choice in plan {
-    invariant is_ready_for(rows, start, words, rules) and rows.size == layout.length(plan[..at])
+    invariant is_ready_for(rows, start, words, rules) and rank(rows) == layout.rank(plan[..at])
     invariant layout.finishes(plan[at..], start, rows.size, words, rules)
 
     prove plan[at..][1..] == plan[at + 1..]
@@ -73,6 +88,11 @@ fn write_rows(plan: [Break], words: [Word], rules: Rules) -> List<Row> {
   }
 
   rows
+}
+
+spec fn is_on_sheets(plan: [Break], used: [Sheet], words: [Word], rules: Rules) -> Bool {
+  layout.is_layout(plan, words, rules)
+    and sheets.is_grouping(used, layout.length(plan).ceil_div(rules.column.lines), rules)
 }
 
 pub fn make(words: [Word], rules: Rules) -> Draft {
@@ -86,7 +106,25 @@ pub fn make(words: [Word], rules: Rules) -> Draft {
     sheets.is_grouping(result.sheets, result.rows.size.ceil_div(rules.column.lines), rules)
   }
 
-  plan = search.best_plan(words, rules, sheets.capacity(rules))
+  // If any layout can be put on the sheets in any way, there's a draft, and it's no worse.
+  claim every other: List<Break> {
+    every used: List<Sheet> {
+      if is_on_sheets(other, used, words, rules) {
+        succeeds and rank(result.rows) <= layout.rank(other)
+      }
+    }
+  }
+
+  most_columns = sheets.capacity(rules)
+  prove every other: List<Break> {
+    every used: List<Sheet> {
+      if is_on_sheets(other, used, words, rules) { layout.fits(other, words, rules, most_columns) }
+    }
+  } by {
+    sheets.no_grouping_holds_more(used, layout.length(other).ceil_div(rules.column.lines), rules)
+  }
+
+  plan = search.best_plan(words, rules, most_columns)
   rows = write_rows(plan, words, rules)
   used = sheets.group(rows.size.ceil_div(rules.column.lines), rules)
     else panic("the search stays within the parchment")

@@ -106,3 +106,16 @@ pub spec fn length(plan: [Break]) -> Int { plan.sum(choice => height(choice)) }
 pub spec fn is_layout(plan: [Break], words: [Word], rules: Rules) -> Bool {
   finishes(plan, Start { word: 0 }, 0, words, rules)
 }
+
+pub spec fn fits(plan: [Break], words: [Word], rules: Rules, most_columns: Int) -> Bool {
+  is_layout(plan, words, rules) and length(plan) <= most_columns * rules.column.lines
+}
+
+// What decides between two layouts. Less is better, and each item only breaks the ties before it.
+pub spec fn rank(plan: [Break]) -> (Int, Int, Int) {
+  (
+    plan.sum(choice => choice.cost.fallbacks),
+    plan.sum(choice => choice.cost.unevenness),
+    length(plan),
+  )
+}

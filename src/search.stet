@@ -8,8 +8,8 @@ part proofs/search
 import ./breaks { Break, Cost, Start }
 import ./layout
 import ./passage { Word }
-import ./rules { Count, Rules }
-import ./states { States, is_cheaper }
+import ./rules { Rules }
+import ./states { Goal, States, is_cheaper }
 
 pub type NoPlan =
   | stuck(Start)            // This is the furthest that a line could start.
@@ -18,10 +18,12 @@ pub type NoPlan =
 // The states of each start, by its slot, and every line that has been tried.
 type Search { states: List<States>, candidates: List<Break> = [] }
 
-fn may_start(word: Word, lines_above: Int, rules: Rules) -> Bool {
-  claim result == layout.may_start(word, lines_above, rules)
+// Whether the fixed points let this word start a line, or let the text end here.
+fn may_reach(at: Size, lines_above: Int, words: [Word], rules: Rules) -> Bool {
+  claim result == is_allowed(at, lines_above, words, rules)
 
   opens_column = lines_above % rules.column.lines == 0
+  word = words.get(at) else return opens_column or not rules.must_end_on_last_line
   if word.is_head { return opens_column }
   letter = rules.opening_letter else return true
   not opens_column or lines_above == 0 or word.letters[0].text == letter
@@ -44,74 +46,95 @@ fn start_in(at: Int, words: [Word]) -> Start? {
   if indent > 0 { Start { word, indent } } else { none }
 }
 
+// Drops the states of a start that break a fixed point, and those that can't be the best.
+fn Search.prune(edit self, start: Start, words: [Word], rules: Rules) {
+  proved require @is_settled_before(slot(start), words, rules)
+  claim @is_settled_before(slot(start), words, rules) and @is_pruned(slot(start), words, rules)
+
+  spec was = self
+  @states[slot(start)].prune(
+    rules.column.lines,
+    lines => may_reach(start.word, lines, words, rules),
+  )
+  proof pruning_loses_nothing(was, self, slot(start), words, rules)
+}
+
 // Tries a line from each state of its start.
 fn Search.try_line(edit self, line: Break, words: [Word], rules: Rules) {
-  proved require is_candidate(line, words, rules)
-  proved require @is_sound(slot(line.start) + 1, words, rules) and @has_costs_from(slot(line.start))
-  claim @is_sound(slot(line.start) + 1, words, rules) and @has_costs_from(slot(line.start))
+  proved require is_candidate(line, words, rules) and @is_settling(slot(line.start), words, rules)
+  claim @is_settling(slot(line.start), words, rules) and @candidates == old @candidates + [line]
 
+  spec was = self
   id = u32(@candidates.size)
   @states.edit_two(slot(line.start), slot(line.next_start()), (here, next) => {
     next.reach(here, line, id, rules.column.lines)
   })
 
   @candidates.push(line)
+  proof trying_loses_nothing(was, self, line, words, rules)
 }
 
 // Tries each line from a start, once every way to it is known. Returns whether there is one.
 fn Search.settle(edit self, start: Start, words: [Word], rules: Rules) -> Bool {
   proved require start.word < words.size and is_start(start, words)
-  proved require @is_sound(slot(start), words, rules) and @has_costs_from(slot(start))
-  claim @is_sound(slot(start) + 1, words, rules) and @has_costs_from(slot(start) + 1)
+  proved require @is_settled_before(slot(start), words, rules)
+  claim @is_settled_before(slot(start) + 1, words, rules)
 
-  word = words[start.word]
-  @states[slot(start)].prune(rules.column.lines, lines_above => may_start(word, lines_above, rules))
-  prove @is_sound(slot(start) + 1, words, rules)
+  @prune(start, words, rules)
+  prove @is_settling(slot(start), words, rules)
   if @states[slot(start)].costs.is_empty() { return false }
-  for line in breaks.lines_from(start, words, rules) {
-    invariant @is_sound(slot(start) + 1, words, rules) and @has_costs_from(slot(start))
+  lines = breaks.lines_from(start, words, rules)
+  for at, line in lines {
+    invariant @is_settling(slot(start), words, rules)
+    invariant every tried in lines[..at] { @candidates.has(tried) }
 
     @try_line(line, words, rules)
   }
 
+  prove @has_tried_before(slot(start) + 1, words, rules)
+  spec was = self
   @states[slot(start)].forget_costs()
+  proof forgetting_loses_nothing(was, self, slot(start), words, rules)
   true
 }
 
 // The number of lines in the cheapest whole layout that fits. A tie goes to the shorter one.
-fn best_length(ends: States, column_lines: Count, most_columns: Int) -> Int {
-  claim if succeeds {
-    ends.cost_at(result) is not none and result <= most_columns * column_lines
-  }
+fn best_length(ends: States, most_lines: Int) -> Int? {
+  proved require ends.has_costs()
+  claim is_best_length(result, ends, most_lines)
 
   var best: Cost? = none, length: Int? = none
   for at, known in ends.costs {
-    invariant if length is some(lines) {
-      ends.cost_at(lines) is not none and lines <= most_columns * column_lines
-    }
+    invariant is_best_length(length, ends, min(most_lines, ends.fewest_lines + at - 1))
+    invariant best == if length is some(lines) { ends.cost_at(lines) } else { none }
 
     lines = ends.fewest_lines + at
-    if known is some(cost) and lines <= most_columns * column_lines and is_cheaper(cost, best) {
+    if known is some(cost) and lines <= most_lines and is_cheaper(cost, best) {
       best = cost
       length = lines
     }
   }
 
-  length else fail NoPlan.too_long(ends.fewest_lines.ceil_div(column_lines))
+  length
 }
 
 fn Search.trace_back(self, length: Int, words: [Word], rules: Rules) -> List<Break> {
   proved require @is_sound(2 * words.size, words, rules)
+    and @is_pruned(2 * words.size, words, rules)
   proved require @states[2 * words.size].cost_at(length) is not none
-  proved require not rules.must_end_on_last_line or length % rules.column.lines == 0
-  claim layout.is_layout(result, words, rules) and layout.length(result) == length
+  claim layout.is_layout(result, words, rules)
+  claim @states[2 * words.size].cost_at(length) is some(cost)
+    and layout.rank(result) == (cost.fallbacks, cost.unevenness, length)
 
   var plan = List<Break>(), start = Start { word: words.size }, lines_above = length
   while slot(start) > 0 {
     invariant is_start(start, words) and slot(start) <= 2 * words.size
-    invariant @states[slot(start)].cost_at(lines_above) is not none
     invariant layout.finishes(plan.reversed(), start, lines_above, words, rules)
     invariant lines_above + layout.length(plan) == length
+    invariant @states[slot(start)].cost_at(lines_above) is some(cost)
+      and @states[2 * words.size].cost_at(length) is some(total)
+      and cost.fallbacks + plan.sum(each => each.cost.fallbacks) == total.fallbacks
+      and cost.unevenness + plan.sum(each => each.cost.unevenness) == total.unevenness
 
     prove @is_reached(slot(start), lines_above, 2 * words.size, rules)
     id = @states[slot(start)].way(lines_above) else panic("this state was reached")
@@ -131,18 +154,25 @@ fn Search.trace_back(self, length: Int, words: [Word], rules: Rules) -> List<Bre
 
 // Returns the lines of the cheapest layout that keeps every rule in at most `most_columns`.
 pub fn best_plan(words: [Word], rules: Rules, most_columns: Int) -> List<Break> {
-  claim if succeeds {
-    layout.is_layout(result, words, rules)
-      and layout.length(result) <= most_columns * rules.column.lines
+  claim if succeeds { layout.fits(result, words, rules, most_columns) }
+
+  // It only fails if no layout fits, and none that fits is better than the result.
+  claim every other: List<Break> {
+    if layout.fits(other, words, rules, most_columns) {
+      succeeds and layout.rank(result) <= layout.rank(other)
+    }
   }
 
-  column_lines = rules.column.lines
-  end = slot(Start { word: words.size })
-  var search = Search { states: List.filled(end + 1, States.unreached()) }
+  claim if fails :stuck(_) {
+    every other: List<Break> { not layout.is_layout(other, words, rules) }
+  }
+
+  end = Start { word: words.size }
+  var search = Search { states: List.filled(slot(end) + 1, States.unreached()) }
   search.states[0] = States.first()
   var furthest = Start { word: 0 }
-  for at in 0..end {
-    invariant search.is_sound(at, words, rules) and search.has_costs_from(at)
+  for at in 0..slot(end) {
+    invariant search.is_settled_before(at, words, rules)
 
     start = start_in(at, words) else {
       proof skips_unused_slot(search, at, words, rules)
@@ -152,9 +182,11 @@ pub fn best_plan(words: [Word], rules: Rules, most_columns: Int) -> List<Break> 
     if search.settle(start, words, rules) { furthest = start }
   }
 
-  edit ends = search.states[end]
-  ends.prune(column_lines, lines => not rules.must_end_on_last_line or lines % column_lines == 0)
+  search.prune(end, words, rules)
+  ends = search.states[slot(end)]
+  proof matches_every_layout(search, words, rules)
   if ends.costs.is_empty() { fail NoPlan.stuck(furthest) }
-  length = best_length(ends, column_lines, most_columns)
+  length = best_length(ends, most_columns * rules.column.lines)
+    else fail NoPlan.too_long(ends.fewest_lines.ceil_div(rules.column.lines))
   search.trace_back(length, words, rules)
 }

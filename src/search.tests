@@ -102,6 +102,11 @@ fn check_against_model(seed: Int, most_columns: Int) -> Text {
     tried.picture == picture and (tried.fallbacks, tried.unevenness) == best
   })
 
+  // Of two that are equally good, the shorter is chosen.
+  expect fitting.all(tried => {
+    (tried.fallbacks, tried.unevenness) != best or tried.picture.count("/") >= picture.count("/")
+  })
+
   is_cramped = layouts.any(tried => (tried.fallbacks, tried.unevenness) < best)
   if is_cramped { "cramped" } else { "best" }
 }

@@ -40,6 +40,38 @@ pub spec fn is_sum(total: Cost, a: Cost, b: Cost) -> Bool {
   total.fallbacks == a.fallbacks + b.fallbacks and total.unevenness == a.unevenness + b.unevenness
 }
 
+// A number of lines and a cost, with no limit on their sizes.
+pub spec data Goal { lines: Int, fallbacks: Int, unevenness: Int }
+
+pub spec fn goal(lines: Int, cost: Cost) -> Goal {
+  Goal { lines, fallbacks: cost.fallbacks, unevenness: cost.unevenness }
+}
+
+pub spec fn Goal.after(self, line: Break) -> Goal {
+  Goal {
+    lines: @lines + layout.height(line),
+    fallbacks: @fallbacks + line.cost.fallbacks,
+    unevenness: @unevenness + line.cost.unevenness,
+  }
+}
+
+pub spec fn is_within(cost: Cost?, goal: Goal) -> Bool {
+  cost is some(known)
+    and (known.fallbacks < goal.fallbacks
+      or (known.fallbacks == goal.fallbacks and known.unevenness <= goal.unevenness))
+}
+
+// This state is as cheap as the goal, and on the same line of its column or of an earlier one.
+pub spec fn States.meets_at(self, lines: Int, goal: Goal, column_lines: Count) -> Bool {
+  lines <= goal.lines
+    and lines % column_lines == goal.lines % column_lines
+    and is_within(@cost_at(lines), goal)
+}
+
+pub spec fn States.meets(self, goal: Goal, column_lines: Count) -> Bool {
+  any lines: Int { @meets_at(lines, goal, column_lines) }
+}
+
 pub fn States.unreached() -> States {
   claim result.has_costs() and every lines: Int { result.cost_at(lines) is none }
 
@@ -92,6 +124,24 @@ fn States.cover(edit self, low: Int, high: Int) {
   @reached_by.grow_to(high - @fewest_lines, none)
 }
 
+// The cost that `was` at this place is only kept if it's allowed. If it's allowed and isn't kept,
+// one that's no higher is left on the same line of an earlier column.
+spec fn is_pruned(
+  costs: [Cost?],
+  at: Int,
+  was: Cost?,
+  is_allowed: Bool,
+  column_lines: Count,
+) -> Bool {
+  if not (0 <= at < costs.size) { return true }
+  cost = was else return costs[at] is none
+  if not is_allowed { return costs[at] is none }
+  costs[at] == was
+    or (costs[at] is none and any other in 0..at {
+      other % column_lines == at % column_lines and is_within(costs[other], goal(0, cost))
+    })
+}
+
 // Drops the states whose number of lines isn't allowed. It also drops any that's no cheaper than a
 // state on the same line of an earlier column, since whatever can follow one can follow the other.
 pub fn States.prune(edit self, column_lines: Count, is_allowed: fn(Int) -> Bool) {
@@ -105,28 +155,46 @@ pub fn States.prune(edit self, column_lines: Count, is_allowed: fn(Int) -> Bool)
     }
   }
 
+  claim every lines: Int {
+    if (old self).cost_at(lines) is some(cost) and is_allowed(lines) {
+      @meets(goal(lines, cost), column_lines)
+    }
+  }
+
+  claim @costs.size == 0 or @cost_at(@fewest_lines) is not none
+
   for first in 0..min(column_lines, @costs.size) {
     invariant @costs.size == old @costs.size
-    invariant every at, cost in @costs {
-      cost is none
-        or (cost == (old @costs)[at]
-          and (at % column_lines >= first or is_allowed(@fewest_lines + at)))
+    invariant every at, cost in old @costs {
+      if at % column_lines < first {
+        is_pruned(@costs, at, cost, is_allowed(@fewest_lines + at), column_lines)
+      } else {
+        @costs[at] == cost
+      }
     }
 
     var cheapest: Cost? = none, at = first
+    spec var cheapest_at = 0
     while at < @costs.size {
       invariant @costs.size == old @costs.size and at >= 0 and at % column_lines == first
-      invariant every other, cost in @costs {
-        cost is none
-          or (cost == (old @costs)[other]
-            and (other % column_lines > first
-              or (other % column_lines == first and other >= at)
-              or is_allowed(@fewest_lines + other)))
+      invariant if cheapest is not none {
+        0 <= cheapest_at < min(at, @costs.size)
+          and cheapest_at % column_lines == first
+          and @costs[cheapest_at] == cheapest
+      }
+
+      invariant every other, cost in old @costs {
+        if other % column_lines < first or (other % column_lines == first and other < at) {
+          is_pruned(@costs, other, cost, is_allowed(@fewest_lines + other), column_lines)
+        } else {
+          @costs[other] == cost
+        }
       }
 
       if @costs[at] is some(cost) {
         if is_allowed(@fewest_lines + at) and is_cheaper(cost, cheapest) {
           cheapest = cost
+          spec cheapest_at = at
         } else {
           @costs[at] = none
         }
@@ -166,10 +234,31 @@ pub spec fn is_kept_or_reached(
       and layout.stays_in_column(line, above, column_lines))
 }
 
+pub spec fn is_no_dearer(now: States, was: States) -> Bool {
+  every lines: Int {
+    if was.cost_at(lines) is some(cost) { is_within(now.cost_at(lines), goal(lines, cost)) }
+  }
+}
+
+// If the line can follow this state of `before`, where it leads costs no more than that way does.
+pub spec fn has_tried(
+  now: States,
+  before: States,
+  above: Int,
+  line: Break,
+  column_lines: Count,
+) -> Bool {
+  if before.cost_at(above) is some(cost) and layout.stays_in_column(line, above, column_lines) {
+    is_within(now.cost_at(above + layout.height(line)), goal(above, cost).after(line))
+  }
+}
+
 // Offers these states each way of reaching them from `before` by one more line.
 pub fn States.reach(edit self, before: States, line: Break, id: u32, column_lines: Count) {
   proved require @has_costs() and before.has_costs()
   claim @has_costs()
+  claim is_no_dearer(self, old self)
+  claim every above: Int { has_tried(self, before, above, line, column_lines) }
   claim every lines: Int {
     is_kept_or_reached(self, old self, lines, before, line, id, column_lines)
   }
@@ -181,6 +270,11 @@ pub fn States.reach(edit self, before: States, line: Break, id: u32, column_line
     invariant @has_costs()
       and @fewest_lines <= low
       and low + before.costs.size <= @fewest_lines + @costs.size
+    invariant is_no_dearer(self, old self)
+    invariant every above: Int {
+      above >= before.fewest_lines + at or has_tried(self, before, above, line, column_lines)
+    }
+
     invariant every lines: Int {
       is_kept_or_reached(self, old self, lines, before, line, id, column_lines)
     }

@@ -22,3 +22,25 @@ spec fn is_running(
     and (every word in done { line.least_blank(word, rules) > 0 })
     and every before in start.word + 1..at { not words[before].is_head }
 }
+
+// A line can only go past the word at `at` if that fits, along with the next word and its blank.
+proof fn longer_lines_need_room(start: Start, at: Int, words: [Word], rules: Rules) {
+  require start.word <= at < words.size
+
+  spec spare = line.spare_room(words[start.word..at + 1], start.indent, rules)
+  claim every choice: Break {
+    if choice.start == start and choice.end > at + 1 and layout.is_line(choice, words, rules) {
+      line.least_blank(words[at], rules) > 0
+        and spare >= line.least_blank(words[at], rules) + width_of(words[at + 1])
+    }
+  } by {
+    less_room(words[start.word..choice.end], at + 2 - start.word, start.indent, rules)
+    prove words[start.word..choice.end][..at + 2 - start.word] == words[start.word..at + 2]
+    prove line.all_but_last(words[start.word..choice.end])[at - start.word] == words[at]
+  }
+}
+
+proof fn less_room(words: [Word], count: Int, indent: Int, rules: Rules) {
+  require 0 < count <= words.size
+  claim line.spare_room(words, indent, rules) <= line.spare_room(words[..count], indent, rules)
+}
