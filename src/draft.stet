@@ -115,6 +115,19 @@ pub fn make(words: [Word], rules: Rules) -> Draft {
     }
   }
 
+  // The plan can always be traced back, written out and put on the sheets. These functions are left
+  // out for their arithmetic, which could only overflow on a text that's too large for memory.
+  claim never panics except [
+    prelude.Slice.sum,
+    breaks.Cost.plus,
+    breaks.form_for,
+    breaks.lines_from,
+    search.Search.try_line,
+    search.best_plan,
+    sheets.capacity,
+    states.States.reach,
+  ]
+
   most_columns = sheets.capacity(rules)
   prove every other: List<Break> {
     every used: List<Sheet> {
