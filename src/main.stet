@@ -39,6 +39,23 @@ fn run(options: Options) {
   // A guide is only ever printed for a draft that keeps every rule.
   claim before io.with_stdout(_) { draft.make returned _ }
 
+  // The draft is made from just what the two files were read as, and it's the one that's shown.
+  claim before draft.make(_, made_rules) {
+    any rules_file.read(_) returned read { identical(read, made_rules) }
+  }
+
+  claim before draft.make(made_words, made_rules) {
+    any passage.read(_, measured_by) returned read {
+      read == made_words and identical(measured_by, made_rules)
+    }
+  }
+
+  claim before guide.text(shown, shown_rules, _) {
+    any draft.make(_, made_rules) returned made {
+      made == shown and identical(made_rules, shown_rules)
+    }
+  }
+
   rules = load(options.rules, rules_file.read)
   words = load(options.text, file => passage.read(file, rules))
   layout = draft.make(words, rules) catch no_plan {
