@@ -5,7 +5,8 @@ import random
 import re
 import subprocess
 import time
-from decimal import Decimal
+from collections import namedtuple
+from decimal import ROUND_HALF_UP, Decimal
 
 ALPHABET = "אבגדהוזחטיכלמנסעפצקרשת"
 FREQUENCY = [27, 16, 2, 7, 28, 31, 2, 7, 2, 32, 12, 22, 25, 14, 2, 11, 5, 4, 5, 18, 16, 18]
@@ -13,6 +14,7 @@ WIDTH = {letter: Decimal("1.6" if letter in "וזינ" else "3.35") for letter i
 WIDEST = {letter: Decimal(8) if letter in "דהלרת" else WIDTH[letter] for letter in ALPHABET}
 COLUMN, LINES, SPACE, GAP = 130, 42, Decimal("1.6"), 30
 WORDS = 80_000
+UNSTRETCHED = "יה"
 
 rng = random.Random(1)
 words = []
@@ -34,6 +36,7 @@ gap פ blank-lines 1
 gap ס inside {GAP}
 gap ס indent {GAP}
 gap book blank-lines 4
+unstretched {UNSTRETCHED}
 columns-begin-with ו
 end-on-last-line
 margin 25
@@ -44,7 +47,7 @@ columns-per-sheet 3 to 8
 
 def run(heads, sheets):
     with open("rules", "w", encoding="utf-8") as file:
-        file.write(f"{RULES}sheet 720 x {sheets}\n")
+        file.write(RULES + "".join(f"sheet {width}\n" for width in sheets))
     with open("text", "w", encoding="utf-8") as file:
         for at, word in enumerate(words):
             head = "{head} " if at in heads else ""
@@ -57,26 +60,39 @@ def run(heads, sheets):
     return result
 
 
+# `number` is the line's in its column, `cells` are the rest of what comes before its text, `parts`
+# are its words and blanks, and `widened` are the letters that are listed under it.
+Row = namedtuple("Row", "number cells parts widened")
+
+
 def read_rows(guide):
-    """Returns each line's number in its column, its words and blanks, and its widened letters."""
     rows = []
     for line in guide.replace("\u200f", "").splitlines():
-        if match := re.fullmatch(r" *(\d+) .*\| (.*)", line):
-            rows.append((int(match[1]), match[2].split(), []))
-        elif match := re.fullmatch(r" +word (\d+), letter (\d+) \((.)\) from \S+ to (\S+)", line):
-            rows[-1][2].append((int(match[1]), int(match[2]), match[3], Decimal(match[4])))
+        if match := re.fullmatch(r" *(\d+) (.*)\| (.*)", line):
+            rows.append(Row(int(match[1]), match[2].replace(",", "").split(), match[3].split(), []))
+        elif match := re.fullmatch(r" +word (\d+), letter (\d+) \((.)\) from (\S+) to (\S+)", line):
+            assert Decimal(match[4]) == WIDTH[match[3]], line
+            rows[-1].widened.append((int(match[1]), int(match[2]), match[3], Decimal(match[5])))
     return rows
 
 
-def check_widths(parts, widened):
-    on_line = [part for part in parts if part[0] != "["]
+def words_on(row):
+    return [part for part in row.parts if part[0] != "["]
+
+
+def widening(row):
+    return sum((to - WIDTH[letter] for _, _, letter, to in row.widened), Decimal(0))
+
+
+def check_widths(row):
+    parts, on_line = row.parts, words_on(row)
     width = sum(Decimal(part[1:-1]) for part in parts if part[0] == "[")
     width += sum(WIDTH[letter] for letter in "".join(on_line))
     width += SPACE * sum(a[0] != "[" and b[0] != "[" for a, b in zip(parts, parts[1:]))
-    for word, place, letter, to in widened:
+    for word, place, letter, to in row.widened:
         assert on_line[word - 1][place - 1] == letter and WIDTH[letter] < to <= WIDEST[letter]
-        width += to - WIDTH[letter]
-    assert width == COLUMN, parts
+        assert UNSTRETCHED not in on_line[word - 1]
+    assert width + widening(row) == COLUMN, parts
 
 
 def check_gap(kind, between):
@@ -94,15 +110,14 @@ def check_gap(kind, between):
         assert shape == "/_/" or (shape == "_/_/" and between[0] < GAP), between
 
 
-def check_guide(guide):
-    rows = read_rows(guide)
-    assert len(rows) % LINES == 0 and rows[-1][1][0][0] != "["
+def check_lines(rows):
+    assert len(rows) % LINES == 0 and rows[-1].parts[0][0] != "["
     at, between = 0, []
-    for index, (number, parts, widened) in enumerate(rows):
-        assert number == index % LINES + 1
-        check_widths(parts, widened)
-        opens_column = number == 1
-        for part in parts:
+    for index, row in enumerate(rows):
+        assert row.number == index % LINES + 1
+        check_widths(row)
+        opens_column = row.number == 1
+        for part in row.parts:
             if part[0] == "[":
                 between.append(Decimal(part[1:-1]))
                 continue
@@ -115,22 +130,79 @@ def check_guide(guide):
     assert at == WORDS
 
 
-drafted = run(heads, sheets=80)
+def gap_note(kind, is_inside, next_row):
+    if kind == "book":
+        return ["{book}", "blank-lines"]
+    if kind == "ס":
+        return ["{ס}", "inside"] if is_inside else ["{ס}", "indent", "(fallback)"]
+    return ["{פ}", "line-end"] if words_on(next_row) else ["{פ}", "blank-lines", "(fallback)"]
+
+
+def check_notes(rows, guide):
+    """Works out the figures and notes beside each line, and the summary, from the lines alone."""
+    at, notes, full = 0, [], {}
+    for index, row in enumerate(rows):
+        places = range(at, at + len(words_on(row)))
+        at = places.stop
+        notes.append(["head"] if heads.intersection(places) else [])
+        for place in filter(gaps.__contains__, places):
+            notes[-1] += gap_note(gaps[place], place < at - 1, rows[index + 1])
+        if words_on(row) == row.parts and at - 1 not in gaps and at < WORDS:
+            full[index] = widening(row)
+
+    for index, row in enumerate(rows):
+        top = index - index % LINES
+        column = [full[each] for each in range(top, top + LINES) if each in full]
+        figures = [f"{full[index]:.2f}"] if index in full else []
+        if row.widened:
+            letters = "".join(word for word in words_on(row) if UNSTRETCHED not in word)
+            share = 100 * full[index] / sum(WIDEST[letter] - WIDTH[letter] for letter in letters)
+            figures.append(f"{share.quantize(1, ROUND_HALF_UP)}%")
+        marks = {min(column): ["tightest"], max(column): ["loosest"]} if len(set(column)) > 1 else {}
+        assert row.cells == figures + notes[index] + marks.get(full.get(index), []), row
+
+    assert guide.startswith(f"Draft for review: {sum(map(len, words)):,} letters, {WORDS:,} words, ")
+    for label, extreme in ("Tightest", min(full.values())), ("Loosest", max(full.values())):
+        first, *ties = [index for index in full if full[index] == extreme]
+        others = f" (and {len(ties)} other line{'s' * (len(ties) > 1)})" if ties else ""
+        place = f"column {first // LINES + 1}, line {first % LINES + 1}"
+        assert f"\n{label}: {place}{others}, widened by {extreme:.2f}.\n" in guide
+
+
+def check_sheets(guide, sheets):
+    heading = r"Sheet (\d+) is number (\d+) in your list, (\S+) wide. It has (\d+) columns?, with (\S+) to spare"
+    printed, used = guide.split("\n\nSheet ")[1:], set()
+    for at, text in enumerate(printed):
+        order, number, width, columns, spare = map(Decimal, re.match(heading, f"Sheet {text}").groups())
+        assert order == at + 1 and number not in used and width == sheets[int(number) - 1]
+        assert columns == text.count("\nColumn ") and (3 if order < len(printed) else 1) <= columns <= 8
+        assert spare == width - 2 * 25 - columns * COLUMN - (columns - 1) * 45 >= 0
+        used.add(number)
+    numbers = [int(number) for number in re.findall(r"\nColumn (\d+)", guide)]
+    assert numbers == list(range(1, len(numbers) + 1))
+
+
+# The first is too narrow for three columns, and the last could hold more than eight.
+plenty = [529, 530, 720, 2000] * 20
+drafted = run(heads, plenty)
 assert drafted.returncode == 0, drafted.stderr
 print(drafted.stdout[:drafted.stdout.index("Lengths")], end="")
-check_guide(drafted.stdout)
+rows = read_rows(drafted.stdout)
+check_lines(rows)
+check_notes(rows, drafted.stdout)
+check_sheets(drafted.stdout, plenty)
 
-crowded = run(heads | {78_420}, sheets=80)
+crowded = run(heads | {78_420}, plenty)
 assert crowded.returncode == 1 and crowded.stdout == "", crowded.stderr
 assert "the column opening at" in crowded.stderr and "(word 78421," in crowded.stderr, crowded.stderr
 
-short = run(heads, sheets=40)
+short = run(heads, [720] * 40)
 assert short.returncode == 1 and short.stdout == "", short.stderr
 assert "isn't enough parchment" in short.stderr and "hold 160" in short.stderr, short.stderr
 
 # Twelve letters that can't widen are too few for a line, and leave no room for the next word.
 words[79_001:79_003] = ["ש" * 12, "ש" * 38]
 gaps.update({79_000: "פ", 79_002: "פ"})
-cramped = run(heads, sheets=80)
+cramped = run(heads, plenty)
 assert cramped.returncode == 1 and cramped.stdout == "", cramped.stderr
 assert re.search(r"the gap {פ} after \S+ \(word 79001,.*starting at \S+ \(word 79002,", cramped.stderr), cramped.stderr
