@@ -84,21 +84,39 @@ the line has no room for the earlier ones. The layout has as few fallbacks as po
 least sum of the squares of its lines' widening.
 
 ## What's proved, and what's tested
-These are proved, for any rules and text once they've been read:
-- No letter is squeezed, or widened past its limit.
-- A written line's letters and blanks add up to exactly the column's width. Ordinary spaces keep
-  their width, and a gap inside a line is one that you allow there, at no less than its size.
-- The lines hold the passage's words whole, once each and in order. That the last line reaches the
-  last word is checked on every run.
+These are proved, for any two files that are accepted:
+- The rules hold just the settings in your rules file. The passage holds just the letters, heads and
+  gaps of your text, in order, leaving out only spaces, comments and invisible direction and
+  byte-order marks.
+- Each letter has the width and the limit that you gave it. No letter is squeezed or widened past
+  its limit, and none is widened in an `unstretched` word.
+- The lines hold the passage's words whole, once each and in order.
+- A line's letters and blanks add up to exactly the column's width. Ordinary spaces keep their
+  width, and a line is only short or indented at a gap, or short at the end of the text.
+- Every gap has a form that you allow, at no less than its size, and a fallback is only used where
+  the line has no room for the earlier forms.
+- Every head opens a column, no column opens with a blank line, and the customs that you ask for are
+  kept.
 - Every column is on a sheet that's wide enough, with a number of columns that you allow, and no
   sheet is used twice.
+- You're refused only if no layout fits on your sheets in any order. No layout that fits has fewer
+  fallbacks than the draft, or as few and is more even, or is as good and shorter.
+- A layout that's found can always be written out and put on the sheets, and nothing is printed as a
+  guide unless there's a draft.
 
-These are checked on every run before anything is printed, by code that's separate from the search:
-heads, the opening letter, the last line, gaps between lines, and that other lines reach the edge.
+The proofs stop here:
+- They take for granted which characters are spaces, line endings or invisible marks, where one
+  letter ends and the next begins, and how digits are read as a length.
+- "No layout" and "the best" go by the definition of a layout in src/layout.stet. Any such layout is
+  proved to keep your rules, but it's only tested that the definition leaves none out.
+- They don't rule out a crash while the files are read, a refusal is worked out or the guide is
+  printed, or in the few functions of the search and the sheets that `make` lists in src/draft.stet.
 
 These are only tested:
-- That the layout is the best one, that you're refused only when there's none, and that the right
-  head or custom is named. They're compared with a model that tries every layout of short texts.
-- Which gap or line is named, that the sheets are used to the full, reading the two files
-  (including which letters may widen), and printing the guide. One test measures the printed guide
-  for 80,000 words from scratch.
+- Which requirement a refusal names, and at which words. That's compared with a model that tries
+  every layout of short texts, and so are the layouts themselves.
+- That a good file is accepted, and what's said about a bad one.
+- That a line's widening is shared in proportion to the allowances, and that sheets are taken in
+  your order.
+- Printing the guide. One test measures the printed guide for 80,000 words from scratch, along with
+  its figures, its tightest and loosest lines and its sheets.
