@@ -82,7 +82,6 @@ fn write_rows(plan: [Break], words: [Word], rules: Rules) -> List<Row> {
     invariant is_ready_for(rows, start, words, rules) and rank(rows) == layout.rank(plan[..at])
     invariant layout.finishes(plan[at..], start, rows.size, words, rules)
 
-    prove plan[at..][1..] == plan[at + 1..]
     add_rows(edit rows, choice, words, rules)
     spec start = choice.next_start()
   }

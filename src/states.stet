@@ -164,7 +164,6 @@ pub fn States.prune(edit self, column_lines: Count, is_allowed: fn(Int) -> Bool)
   claim @costs.size == 0 or @cost_at(@fewest_lines) is not none
 
   for first in 0..min(column_lines, @costs.size) {
-    invariant @costs.size == old @costs.size
     invariant every at, cost in old @costs {
       if at % column_lines < first {
         is_pruned(@costs, at, cost, is_allowed(@fewest_lines + at), column_lines)
@@ -267,16 +266,9 @@ pub fn States.reach(edit self, before: States, line: Break, id: u32, column_line
   low = before.fewest_lines + 1 + blank_lines
   @cover(low, low + before.costs.size)
   for at, known in before.costs {
-    invariant @has_costs()
-      and @fewest_lines <= low
-      and low + before.costs.size <= @fewest_lines + @costs.size
-    invariant is_no_dearer(self, old self)
+    // Each state of `before` up to here has been offered, and a later offer can only be cheaper.
     invariant every above: Int {
       above >= before.fewest_lines + at or has_tried(self, before, above, line, column_lines)
-    }
-
-    invariant every lines: Int {
-      is_kept_or_reached(self, old self, lines, before, line, id, column_lines)
     }
 
     cost = (known else continue).plus(line.cost)

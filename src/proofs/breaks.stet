@@ -35,8 +35,6 @@ proof fn longer_lines_need_room(start: Start, at: Int, words: [Word], rules: Rul
     }
   } by {
     less_room(words[start.word..choice.end], at + 2 - start.word, start.indent, rules)
-    prove words[start.word..choice.end][..at + 2 - start.word] == words[start.word..at + 2]
-    prove line.all_but_last(words[start.word..choice.end])[at - start.word] == words[at]
   }
 }
 

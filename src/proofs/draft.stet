@@ -30,8 +30,6 @@ proof fn keeps_one_more(rows: [Row], row: Row, rules: Rules) {
   require audit.keeps_each_row(rows, rules), audit.keeps_openings(row, rows.size, rules)
   require audit.is_blank(row) or audit.keeps_gap(rows, row.line.words[0])
   claim audit.keeps_each_row(rows + [row], rules)
-
-  prove every number in 0..=rows.size { (rows + [row])[..number] == rows[..number] }
 }
 
 // The row at `at` was written from `choice`, and only its blank lines follow it.
@@ -48,6 +46,4 @@ proof fn leaves_right_gap(rows: [Row], at: Int, choice: Break, words: [Word], ru
     }
 
   claim is_ready_for(rows, choice.next_start(), words, rules)
-
-  prove rows.find_last_where(row => not audit.is_blank(row)) == at
 }

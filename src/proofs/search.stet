@@ -1,3 +1,6 @@
+// Why the search is right. Each state is reached by a line that keeps the rules (`is_sound`), so
+// the way back from the end is a layout. No line is left untried and no state is dropped unless one
+// as good remains (`has_lost_nothing`), so the search keeps up with any other layout (`keeps_up`).
 part of search
 
 spec fn is_start(start: Start, words: [Word]) -> Bool {
@@ -120,14 +123,6 @@ proof fn skips_unused_slot(search: Search, at: Int, words: [Word], rules: Rules)
     at % 2 == 1,
     layout.indent_at(at / 2, words) == 0
   claim search.is_settled_before(at + 1, words, rules)
-
-  prove every lines: Int { search.states[at].cost_at(lines) is none } by {
-    prove search.is_reached(at, lines, at, rules)
-    if search.states[at].cost_at(lines) is not none
-        and search.states[at].way_at(lines) is some(id) {
-      next_start_is_start(search.candidates[id], words, rules)
-    }
-  }
 }
 
 spec fn differ_only_at(was: Search, now: Search, at: Int) -> Bool {
@@ -158,13 +153,6 @@ proof fn pruning_loses_nothing(was: Search, now: Search, at: Int, words: [Word],
       now.states[at].meets(goal, rules.column.lines)
     }
   }
-
-  prove every line in was.candidates {
-    every above: Int { now.is_followed(line, above, words, rules) }
-  } by {
-    next_start_is_start(line, words, rules)
-    prove was.is_followed(line, above, words, rules)
-  }
 }
 
 proof fn trying_loses_nothing(was: Search, now: Search, line: Break, words: [Word], rules: Rules) {
@@ -181,27 +169,9 @@ proof fn trying_loses_nothing(was: Search, now: Search, line: Break, words: [Wor
 
   claim now.has_lost_nothing(words, rules)
 
-  next_start_is_start(line, words, rules)
   prove every goal: Goal {
     if was.states[to].meets(goal, rules.column.lines) {
       now.states[to].meets(goal, rules.column.lines)
-    }
-  }
-
-  prove every earlier in was.candidates {
-    every above: Int { now.is_followed(earlier, above, words, rules) }
-  } by {
-    prove was.is_followed(earlier, above, words, rules)
-  }
-
-  prove every above: Int { now.is_followed(line, above, words, rules) } by {
-    if was.states[slot(line.start)].cost_at(above) is some(cost)
-        and layout.stays_in_column(line, above, rules.column.lines) {
-      prove now.states[to].meets_at(
-        above + layout.height(line),
-        states.goal(above, cost).after(line),
-        rules.column.lines,
-      )
     }
   }
 }
@@ -215,18 +185,6 @@ proof fn forgetting_loses_nothing(was: Search, now: Search, at: Int, words: [Wor
   }
 
   claim now.has_lost_nothing(words, rules)
-
-  prove every goal: Goal {
-    if was.states[at].meets(goal, rules.column.lines) {
-      now.states[at].meets(goal, rules.column.lines)
-    }
-  }
-
-  prove every line in was.candidates {
-    every above: Int { now.is_followed(line, above, words, rules) }
-  } by {
-    prove was.is_followed(line, above, words, rules)
-  }
 }
 
 spec fn after_all(goal: Goal, plan: [Break]) -> Goal {
@@ -257,7 +215,6 @@ proof fn keeps_up(
 
   if plan.size > 0 {
     line = plan[0]
-    next_start_is_start(line, words, rules)
     prove is_allowed(line.end, goal.after(line).lines, words, rules)
     prove every above: Int {
       if search.states[slot(start)].meets_at(above, goal, rules.column.lines) {
@@ -266,13 +223,9 @@ proof fn keeps_up(
     } by {
       prove search.candidates.has(line)
       prove search.is_followed(line, above, words, rules)
-      prove (above + layout.height(line)) % rules.column.lines
-        == goal.after(line).lines % rules.column.lines
-      prove is_allowed(line.end, above + layout.height(line), words, rules)
     }
 
     keeps_up(search, plan[1..], line.next_start(), goal.after(line), words, rules)
-    prove after_all(goal.after(line), plan[1..]) == after_all(goal, plan)
   }
 }
 
@@ -286,7 +239,6 @@ proof fn matches_every_layout(search: Search, words: [Word], rules: Rules) {
       )
     }
   } by {
-    prove search.states[0].meets_at(0, states.goal(0, Cost {}), rules.column.lines)
     keeps_up(search, plan, Start { word: 0 }, states.goal(0, Cost {}), words, rules)
   }
 }
