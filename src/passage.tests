@@ -17,6 +17,12 @@ test "nothing widens in a word that contains an unstretched name" {
   expect read("wb Wwba bw", sample_rules()).map(word => word.allowance()) == [0, 0, 100]
 }
 
+test "a name is still unstretched if one of its letters has a mark" {
+  letters = "letter ש 1\nletter ש\u{5c1} 1\nletter ד 1 to 2\nletter י 1"
+  rules = small_rules(10, 2, "{letters}\nunstretched שדי")
+  expect read("שדי ש\u{5c1}די ש\u{5c1}ד", rules).map(word => word.allowance()) == [0, 0, 100]
+}
+
 test "a dotted letter is one letter, with a width of its own" {
   expect read("ננ\u{5c4}", sample_rules())[0].letters.map(letter => letter.width) == [100, 200]
 }
