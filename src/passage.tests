@@ -23,6 +23,56 @@ test "a name is still unstretched if one of its letters has a mark" {
   expect read("שדי ש\u{5c1}די ש\u{5c1}ד", rules).map(word => word.allowance()) == [0, 0, 100]
 }
 
+// Ways of typing Hebrew letters, each with what a reader sees: its letters, and the marks on each.
+table Typed           | text: Str         | seen: Str {
+  alef                | "א"               | "alef"
+  wide_alef           | "\u{fb21}"        | "alef"
+  lamed               | "ל"               | "lamed"
+  dotted_lamed        | "ל\u{5c4}"        | "lamed+dot"
+  alef_lamed          | "\u{fb4f}"        | "alef lamed"
+  shin                | "ש"               | "shin"
+  right_shin          | "ש\u{5c1}"        | "shin+right"
+  composed_right_shin | "\u{fb2a}"        | "shin+right"
+  left_shin           | "ש\u{5c2}"        | "shin+left"
+  dagesh_then_right   | "ש\u{5bc}\u{5c1}" | "shin+dagesh+right"
+  right_then_dagesh   | "ש\u{5c1}\u{5bc}" | "shin+dagesh+right"
+}
+
+fn typed_text(typed: [Typed]) -> Text { typed.map(each => each.text).join("") }
+
+fn as_seen(typed: [Typed]) -> List<Set<Text>> {
+  typed.flat_map(
+    each => each.seen.words().map(letter => Set.of(letter.split('+').map(part => Text(part))))
+  )
+}
+
+test "a word is unstretched just if a reader would see the name in it, with all its marks" {
+  name = [each(Typed.all), each(Typed.all)]
+  measured = Typed.all.map(each => "letter {each.text} 1 to 2\n").join("")
+  rules = small_rules(10, 2, "{measured}unstretched {typed_text(name)}")
+  wanted = as_seen(name)
+  for first in Typed.all {
+    for second in Typed.all {
+      for third in Typed.all {
+        word = [first, second, third]
+        seen = as_seen(word)
+        var has_name = false
+        for start in 0..seen.size - wanted.size + 1 {
+          var matched = 0
+          for at, parts in wanted {
+            if seen[start + at].has_all(parts) { matched += 1 }
+          }
+
+          if matched == wanted.size { has_name = true }
+        }
+
+        allowance = read(typed_text(word), rules)[0].allowance()
+        expect (word, allowance) == (word, if has_name { 0 } else { 300 })
+      }
+    }
+  }
+}
+
 test "a dotted letter is one letter, with a width of its own" {
   expect read("ננ\u{5c4}", sample_rules())[0].letters.map(letter => letter.width) == [100, 200]
 }
