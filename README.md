@@ -106,8 +106,8 @@ These are proved, for any two files that are accepted:
 
 The proofs stop here:
 - They begin with the files' contents, once those are loaded. They take for granted which characters
-  are spaces, line endings or invisible marks, where one letter ends and the next begins, and how
-  digits are read as a length.
+  are spaces, line endings or invisible marks, where one letter ends and the next begins, which
+  characters are forms of the same letter, and how digits are read as a length.
 - "No layout" and "the best" go by the definition of a layout in src/layout.stet. Any such layout is
   proved to keep your rules, but it's only tested that the definition leaves none out.
 - They don't rule out a crash while the files are read, a refusal is worked out or the guide is

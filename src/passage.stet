@@ -1,5 +1,6 @@
 // The text to be written: words of measured letters, with its section gaps and column heads.
 import unicode
+import ./names
 import ./rules { Gap, Letter, Rules }
 import ./source { Mistake }
 
@@ -47,7 +48,12 @@ spec fn spelling(letters: [Letter]) -> [u8] { letters.flat_map(letter => letter.
 // Each letter has the width and the allowance that the rules give it, except that nothing may widen
 // in a word that contains an unstretched name.
 pub spec fn is_measured(letters: [Letter], rules: Rules) -> Bool {
-  is_unstretched = any name in rules.unstretched { spelling(letters).contains(name.bytes) }
+  word = spelling(letters).utf8() else return false
+  if word.size > Size.max_items() { return false }  // No real text is that long.
+  is_unstretched = any name in rules.unstretched {
+    names.is_in(names.spell(name), names.spell(word))
+  }
+
   every letter in letters {
     rules.letters.get(letter.text) is some(listed)
       and letter.width == listed.width
@@ -60,7 +66,8 @@ fn measure(word: Str, line: Int, rules: Rules) -> List<Letter> {
     spelling(result) == word.bytes and is_measured(result, rules)
   }
 
-  is_unstretched = rules.unstretched.any(name => word.contains(name))
+  seen = names.spell(word)
+  is_unstretched = rules.unstretched.any(name => seen.contains(names.spell(name)))
   var letters = List<Letter>(), rest = word
   while not rest.is_empty() {
     invariant spelling(letters) + rest.bytes == word.bytes
