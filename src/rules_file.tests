@@ -69,6 +69,7 @@ test "a mistake is named with its line" {
   expect complaint("letter a") == "1: letter takes LETTER MM [to MM]"
   expect complaint("letter ab 1") == "1: 'ab' isn't one letter"
   expect complaint("letter # 1") == "1: '#' has another use in the text"
+  expect complaint("letter #\u{5c4} 1") == "1: '#' has another use in the text"
   expect complaint("letter a 2 to 1.99") == "1: the limit for 'a' is less than its width"
   expect complaint("letter a 1\nletter a 2") == "2: 'a' is already measured"
   expect complaint("gap head inside 1") == "1: \{head} marks a column's head, and not a gap"
