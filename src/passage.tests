@@ -1,4 +1,5 @@
-import ./fixtures { small_rules }
+import ./fixtures { rules_text, small_rules }
+import ./rules_file
 
 fn sample_rules() -> Rules {
   small_rules(10, 2, "gap s inside 3\nunstretched wb\nletter נ 1\nletter נ\u{5c4} 2")
@@ -88,6 +89,14 @@ test "nothing in the text is silently dropped" {
     == "1: the rules give no width for 'נ\u{5b8}' (U+05E0 U+05B8), in 'נ\u{5b8}'"
   expect complaint("a \{p} b") == "1: the rules have no gap called \{p}"
   expect complaint("# only a comment") == "0: there are no words to write"
+}
+
+test "any letter that can be measured is read as that letter, wherever it stands" {
+  letter = "{Char(u8(each(33..127)))}{each("", "\u{5c4}", "\u{fe0f}\u{20e3}", "\u{200d}")}"
+  rules = rules_file.read(rules_text(10, 2, "letter {letter} 1")) catch _ { return }
+  words = read("{letter}a {letter}\n{letter}\n a{letter} {letter}a{letter}", rules)
+  expect words.map(word => word.text())
+    == ["{letter}a", letter, letter, "a{letter}", "{letter}a{letter}"]
 }
 
 test "a marker needs its words" {
