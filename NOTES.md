@@ -25,6 +25,6 @@
 - A less even layout is chosen if the most even one needs more parchment than there is. Of two that are equally good, the shorter is chosen.
 - A sheet that's too narrow for the fewest columns is passed over, but may be the last sheet once the others run out. Every sheet is taken to be tall enough.
 - A comment stops at any kind of line ending, including a lone CR and Unicode's line and paragraph separators.
-- A letter with a mark on it, such as a dotted letter, is measured as a letter of its own. Invisible direction marks and byte-order marks aren't letters, and are ignored in both files.
+- A letter with a mark on it, such as a dotted letter, is measured as a letter of its own. `#` and `{` can't be letters, even with a mark. Invisible direction marks and byte-order marks aren't letters, and are ignored in both files.
 - An `unstretched` name is found even if its letters have further marks, or are typed as composed letters, wide forms or ligatures. A mark that's in the name has to be in the word too.
 - A length can be up to 100 m, and a count in the rules file up to 1,000. These only keep the arithmetic and the memory in range.

@@ -58,8 +58,10 @@ fn read_count(text: Str) -> Count {
 
 fn Reader.add_letter(edit self, text: Str, width: Width, widest: Width) {
   if unicode.grapheme_count(text) != 1 { fail Problem { message: "'{text}' isn't one letter" } }
-  if text is "#" | "\{" {
-    fail Problem { message: "'{text}' has another use in the text" }
+  for sign in ["#", "\{"] {
+    if text.starts_with(sign) {
+      fail Problem { message: "'{sign}' has another use in the text" }
+    }
   }
 
   if @letters.has(text) { fail Problem { message: "'{text}' is already measured" } }
