@@ -94,3 +94,5 @@ test "any kind of line ending ends a comment" {
   expect lines("# note{ending}a{ending}{ending}b")
     == [Line { number: 2, words: ["a"] }, Line { number: 4, words: ["b"] }]
 }
+
+expect lines("\u{61c}# note\na\u{61c}b") == [Line { number: 2, words: ["ab"] }]
