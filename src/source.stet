@@ -8,7 +8,8 @@ pub data Line { number: Int, words: List<Text> }
 
 // Editors add direction marks to Hebrew text unasked, and a byte-order mark to a file.
 fn is_editor_mark(c: Char) -> Bool {
-  c is '\u{200e}' | '\u{200f}' | '\u{202a}'..='\u{202e}' | '\u{2066}'..='\u{2069}' | '\u{feff}'
+  c is '\u{61c}' | '\u{200e}' | '\u{200f}' | '\u{202a}'..='\u{202e}' | '\u{2066}'..='\u{2069}'
+    | '\u{feff}'
 }
 
 // Whatever an editor shows as a new line has to end a comment, or the words below would be lost.
