@@ -60,3 +60,11 @@ test "a Hebrew line's indent is kept on its right" {
   guide = guide_for("אא \{s} אא", small_rules(3, 9, "letter א 1\ngap s indent 1"))
   expect guide.ends_with("| אא [1.00]\n   2                            | \u{200f}[1.00] אא\n")
 }
+
+test "a Samaritan line's indent is kept on its right" {
+  guide = guide_for(
+    "\u{800}\u{800} \{s} \u{800}\u{800}",
+    small_rules(3, 9, "letter \u{800} 1\ngap s indent 1"),
+  )
+  expect guide.ends_with("| \u{200f}[1.00] \u{800}\u{800}\n")
+}
