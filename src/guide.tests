@@ -1,3 +1,4 @@
+import unicode
 import ./fixtures { small_rules, words_of }
 
 fn guide_for(passage: Str, rules: Rules) -> Text {
@@ -67,4 +68,36 @@ test "a Samaritan line's indent is kept on its right" {
     small_rules(3, 9, "letter \u{800} 1\ngap s indent 1"),
   )
   expect guide.ends_with("| \u{200f}[1.00] \u{800}\u{800}\n")
+}
+
+// Whether the indent is set to the right, on a line that has just this letter.
+fn has_indent_on_right(letter: Char) -> Bool {
+  rules = small_rules(3, 9, "letter {letter} 1\ngap s indent 2")
+  guide_for("{letter} \{s} {letter}", rules).ends_with("| \u{200f}[2.00] {letter}\n")
+}
+
+fn letters_of(script: Str) -> List<Char> {
+  var letters = List<Char>()
+  for range in (unicode.property_ranges(script) else panic("Unicode has this script")).chunks(2) {
+    for code in range[0]..=range[1] {
+      if Char.of(u32(code)) is some(c) and unicode.is_letter(c) { letters.push(c) }
+    }
+  }
+
+  letters
+}
+
+test "an indent is on the right for every letter of a script that's written from the right" {
+  script =
+    each("Hebrew", "Samaritan", "Phoenician", "Imperial_Aramaic", "Syriac", "Mandaic", "Arabic")
+  for letter in letters_of(script) {
+    expect (letter, has_indent_on_right(letter)) == (letter, true)
+  }
+}
+
+test "an indent is on the left for every letter of a script that's written from the left" {
+  script = each("Greek", "Coptic", "Cyrillic", "Armenian", "Ethiopic", "Gothic", "Tibetan")
+  for letter in letters_of(script) {
+    expect (letter, has_indent_on_right(letter)) == (letter, false)
+  }
 }
