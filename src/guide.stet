@@ -44,6 +44,12 @@ fn fixed_point_notes(row: Row) -> List<Text> {
 
 fn blank(width: Int) -> Text { "[{length.show(width)}]" }
 
+// These are the blocks that Unicode keeps for scripts that are written from right to left.
+fn is_right_to_left(c: Char) -> Bool {
+  c is '\u{590}'..='\u{8ff}' | '\u{fb1d}'..='\u{fdff}' | '\u{fe70}'..='\u{fefc}'
+    | '\u{10800}'..='\u{10fff}' | '\u{1e800}'..='\u{1efff}'
+}
+
 fn line_text(line: Line) -> Text {
   var parts = List<Text>()
   for at, written in line.words {
@@ -60,9 +66,9 @@ fn line_text(line: Line) -> Text {
   if line.blank_after > 0 { parts.push(blank(line.blank_after)) }
   text = parts.join(" ")
 
-  // Without a right-to-left mark, a Hebrew line's indent would be shown at its far end.
-  is_hebrew = text.char_list().any(c => unicode.script(c) == :hebrew)
-  if is_hebrew and line.words[0].blank_before > 0 { "\u{200f}{text}" } else { text }
+  // Without a direction mark, a right-to-left line's indent would be shown at its far end.
+  starts_on_right = text.char_list().any(c => is_right_to_left(c))
+  if starts_on_right and line.words[0].blank_before > 0 { "\u{200f}{text}" } else { text }
 }
 
 // Rounds to the nearest whole percent.
