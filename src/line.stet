@@ -33,9 +33,11 @@ spec fn is_right_blank(blank: Int, before: Word, rules: Rules) -> Bool {
 }
 
 pub spec fn is_well_written(line: Line, rules: Rules) -> Bool {
-  measured_width(line) == rules.column.width and every at in 1..line.words.size {
-    is_right_blank(line.words[at].blank_before, line.words[at - 1].word, rules)
-  }
+  measured_width(line) == rules.column.width
+    and line.blank_after >= 0
+    and every at in 1..line.words.size {
+      is_right_blank(line.words[at].blank_before, line.words[at - 1].word, rules)
+    }
 }
 
 // The least blank between this word and the next on one line. It's 0 if they can't share one.
