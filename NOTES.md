@@ -4,6 +4,8 @@
 - **May columns differ in width?** Here every column has the one width and number of lines that the scribe gives. Some scrolls vary the width to reach a fixed point, and the two Songs have a layout of their own. Neither is drafted.
 - **May the spaces between words stretch?** The spec says that only permitted letters do, so every space has the one measured width. Nothing is ever squeezed.
 - **Whose rules for gaps?** Traditions differ, so none is built in. The scribe lists the forms that each kind of gap may take.
+- **Should a gap have a largest size?** Here a gap takes all of its line's spare room, and that never counts against a layout. On a made-up Torah with 130 mm columns, half of the 30 mm `inside` and `indent` gaps came out at over 52 mm, and one at 120 mm. A limit would need more widening elsewhere.
+- **May a fallback be used to reach a head, or to make room for the next gap?** Here it can't, if the line has room for the usual form. So with `inside` and then `indent`, `a {ס} {head} b` is refused unless the line before can be made too full for `b`, though a head could never stand there.
 
 ## Rules that must always hold
 1. Every letter of my text is in the draft exactly once and in its order, and no word is split.
@@ -16,6 +18,7 @@
 
 ## Other rules
 - A line with a gap is never widened, since its gap takes the spare room. Gaps have no upper size. The text's last line isn't widened either.
+- Whether a line has room for a form is judged with no letter widened, and any earlier gap on it at its least size.
 - A line's widening is shared among its letters in proportion to their allowances.
 - "Tightest" and "loosest" go by millimeters of widening, among the full lines with no gap. Each column marks its own, with all ties, unless they're all alike. The summary gives the whole draft's.
 - Blank lines may end a column but never open one, where they'd look like margin. A head may be indented by a gap before it.

@@ -91,8 +91,9 @@ These are proved, for any two files that are accepted:
 - Each letter has the width and the limit that you gave it. No letter is squeezed or widened past
   its limit, and none is widened in an `unstretched` word.
 - The lines hold the passage's words whole, once each and in order.
-- A line's letters and blanks add up to exactly the column's width. Ordinary spaces keep their
-  width, and a line is only short or indented at a gap, or short at the end of the text.
+- No line runs past the column, and its letters and blanks add up to exactly the column's width.
+  Ordinary spaces keep their width, and a line is only short or indented at a gap, or short at the
+  end of the text.
 - Every gap has a form that you allow, at no less than its size, and a fallback is only used where
   the line has no room for the earlier forms.
 - Every head opens a column, no column opens with a blank line, and the customs that you ask for are
@@ -109,14 +110,17 @@ The proofs stop here:
   are spaces, line endings or invisible marks, where one letter ends and the next begins, which
   characters are forms of the same letter, and how digits are read as a length.
 - "No layout" and "the best" go by the definition of a layout in src/layout.stet. Any such layout is
-  proved to keep your rules, but it's only tested that the definition leaves none out.
+  proved to keep your rules. The definition never widens a letter or an earlier gap just to use up
+  the room for a gap's usual form, so you may be refused where that would have let a fallback in.
+  It's only tested that it leaves out no other layout.
 - They don't rule out a crash while the files are read, a refusal is worked out or the guide is
   printed, or in the few functions of the search and the sheets that `make` lists in src/draft.stet.
 
 These are only tested:
 - Which requirement a refusal names, and at which words. That's compared with a model that tries
   every layout of short texts, and so are the layouts themselves.
-- That a good file is accepted, and what's said about a bad one.
+- That a good file is accepted, that a misspelled setting is refused and not skipped, and what's said
+  about a bad file.
 - That a line's widening is shared in proportion to the allowances, and that sheets are taken in
   your order.
 - Printing the guide. One test measures the printed guide for 80,000 words from scratch, along with
