@@ -52,3 +52,93 @@ test "--letters gives the width of each widened letter" with scenarios {
     expect not run_command("rules text").stdout.contains("word 1")
   })
 }
+
+const key = """
+  Lengths are in millimeters, and [9.00] is a blank of that width. "widen" is what a line's
+  letters gain in all, and "share" is how much of its allowance each of them uses.
+  """
+
+// Drafts a text in columns that are 20 mm wide. The gaps begin on line 7 of the rules.
+fn run_narrow(lines: Int, gaps: Str, text: Str) -> CommandResult {
+  write_file(
+    "rules",
+    """
+      column-width 20
+      column-lines {lines}
+      space 1
+      letter a 2 to 5
+      letter b 2
+      letter c 1
+      {gaps}
+      sheet 200
+      margin 5
+      gutter 5
+      columns-per-sheet 1 to 4
+      """,
+  )
+  write_file("text", text)
+  run_command("rules text")
+}
+
+fn refused(reason: Str) -> CommandResult {
+  CommandResult { exit_code: 1, stderr: "scribe: no draft: {reason}\n" }
+}
+
+test "a closed gap falls back before a head" with scenarios {
+  guide = """
+    Draft for review: 4 letters, 2 words, 2 lines, 2 columns, 1 sheet.
+    {key}
+
+    Sheet 1 is number 1 in your list, 200.00 wide. It has 2 columns, with 145.00 to spare.
+
+    Column 1
+    line  widen  share  notes                  | text
+       1                \{s} indent (fallback)  | aa [16.00]
+
+    Column 2
+    line  widen  share  notes  | text
+       1                head   | [4.00] bb [12.00]
+
+    """
+  with_tool(() => {
+    ran = run_narrow(1, "gap s inside 4\ngap s indent 4", "aa \{s} \{head} bb")
+    expect ran == CommandResult { exit_code: 0, stdout: guide }
+  })
+}
+
+test "no letter is widened to crowd the line before a head" with scenarios {
+  guide = """
+    Draft for review: 14 letters, 5 words, 3 lines, 2 columns, 1 sheet.
+    Tightest: column 1, line 1, widened by 3.00.
+    Loosest: column 1, line 1, widened by 3.00.
+    {key}
+
+    Sheet 1 is number 1 in your list, 200.00 wide. It has 2 columns, with 145.00 to spare.
+
+    Column 1
+    line  widen  share  notes                    | text
+       1   3.00    25%                           | aaaa bbbb
+       2                \{s} line-end (fallback)  | aa [16.00]
+
+    Column 2
+    line  widen  share  notes             | text
+       1                head, \{s} inside  | bb [4.00] ab [8.00]
+
+    """
+  with_tool(() => {
+    ran = run_narrow(
+      2,
+      "gap s inside 4\ngap s line-end 4\ngap s indent 4",
+      "aaaa bbbb aa \{s} \{head} bb \{s} ab",
+    )
+    expect ran == CommandResult { exit_code: 0, stdout: guide }
+  })
+}
+
+test "a head is named if the gap before it can only be inside a line" with scenarios {
+  with_tool(() => {
+    expect run_narrow(1, "gap s inside 4", "aa \{s} \{head} bb") == refused(
+      "the column opening at 'bb' (word 2, on line 1 of the text) can't be met, along with the gaps and earlier heads"
+    )
+  })
+}

@@ -63,6 +63,27 @@ test "names the first head that can't be met" {
     == "the column opening at 'bbb' (word 6, on line 1 of the text) can't be met, along with the gaps and earlier heads"
 }
 
+// Without the head, `bb` would have to follow the gap on its line, and leave `aa` alone on the
+// next.
+const saved_by_head = "a \{s} \{head} bb aa aaaaaa"
+
+test "doesn't name a gap or a line that a head lets through" {
+  gaps = "gap s inside 3\ngap s indent 1"
+  expect message_for(saved_by_head, small_rules(6, 1, gaps)) == "drafted"
+  expect message_for(saved_by_head, small_rules(6, 2, gaps))
+    .starts_with("the column opening at 'bb' (word 2,")
+  expect message_for(saved_by_head, small_rules(6, 1, "{gaps}\ncolumns-begin-with v"))
+    .starts_with("columns-begin-with v can't be met")
+  expect message_for("{saved_by_head} bbb aaa", small_rules(6, 1, gaps))
+    == "no line can be filled within the letters' limits, starting at 'bbb' (word 5, on line 1 of the text)"
+}
+
+test "names the head, and not a gap that could be written without it" {
+  rules =
+    small_rules(6, 1, "gap s inside 3\ngap s {each("line-end 6", "indent 6", "blank-lines 1")}")
+  expect message_for("a \{s} \{head} b", rules).starts_with("the column opening at 'b' (word 2,")
+}
+
 test "names a custom" {
   expect message_for("aaa vvv bbb aaa", small_rules(3, 1, "columns-begin-with v"))
     == "columns-begin-with v can't be met: no layout that keeps it gets past 'vvv' (word 2, on line 1 of the text)"
