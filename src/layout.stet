@@ -35,6 +35,16 @@ pub spec fn ending_before(end: Int, spare: Int, words: [Word]) -> Ending? {
   if form is :inside(_) { none } else { :gap(form) }
 }
 
+// An indent or blank lines need no room, so a gap that has one of them never strands a line. The
+// line can end there, or else the next word can really follow on it.
+pub proof fn gap_leaves_a_way_on(end: Int, spare: Int, words: [Word]) {
+  require 0 < end < words.size
+  require words[end - 1].gap_after is some(gap)
+    and any form in gap.forms { form is :indent(_) | :blank_lines(_) }
+  claim ending_before(end, spare, words) is not none
+    or (spare > width_of(words[end]) and not words[end].is_head)
+}
+
 // 1 if a line that has this ending and last word uses a fallback, and otherwise 0.
 pub spec fn fallbacks(ending: Ending, last: Word) -> Int {
   if ending is :gap(form) and last.gap_after is some(gap) and gap.forms.first() != form {

@@ -4,7 +4,9 @@ import random
 import ./fixtures
 
 pub data GapForm { kind: Text, size: Int }
-pub data CaseWord { text: Text, is_head: Bool, gap: List<GapForm> }
+
+// A word that `was_head` needn't open a column, and the gap before it may be written as if it did.
+pub data CaseWord { text: Text, is_head: Bool, gap: List<GapForm>, was_head: Bool = false }
 
 pub data Case {
   width: Int,
@@ -33,19 +35,26 @@ const form_lists: List<Text> = [
   "inside line-end blank-lines",
 ]
 
-pub fn random_case(seed: Int) -> Case {
+// Each of these is drawn once in so many chances.
+pub data Odds { gap: Int = 6, head_after_gap: Int = 12 }
+
+pub const heads_after_gaps = Odds { gap: 3, head_after_gap: 2 }
+
+pub fn random_case(seed: Int, odds: Odds = Odds {}) -> Case {
   var rng = random.new(u64(seed)), words = List<CaseWord>()
   count = 1 + rng.below(11)
   for at in 0..count {
     var gap = List<GapForm>()
-    if at < count - 1 and rng.below(6) == 0 {
+    if at < count - 1 and rng.below(odds.gap) == 0 {
       for kind in form_lists[rng.below(form_lists.size)].words() {
         gap.push(GapForm { kind, size: 1 + rng.below(if kind == "blank-lines" { 2 } else { 5 }) })
       }
     }
 
     text = vocabulary[rng.below(vocabulary.size)]
-    words.push(CaseWord { text, is_head: rng.below(12) == 0, gap })
+    follows_gap = at > 0 and not words[at - 1].gap.is_empty()
+    is_head = rng.below(if follows_gap { odds.head_after_gap } else { 12 }) == 0
+    words.push(CaseWord { text, is_head, gap })
   }
 
   Case {
@@ -99,7 +108,9 @@ fn Case.try_layout(self, joints: [GapForm], edit furthest: Int) -> Layout? {
     if word.gap.size > 0 and joint != word.gap[0] { fallbacks += 1 }
     for form in word.gap {
       if form == joint { break }
-      next_word = if form.kind == "inside" { @words[at + 1].text.size } else { 0 }
+      next = @words[at + 1]
+      if form.kind == "inside" and (next.is_head or next.was_head) { continue }
+      next_word = if form.kind == "inside" { next.text.size } else { 0 }
       if used + form.size + next_word <= @width { return none }  // There was room for this one.
     }
 

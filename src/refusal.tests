@@ -103,7 +103,11 @@ fn Case.is_possible(self) -> Bool { not @layouts().is_empty() }
 // The case with no customs, and only the heads before this word.
 fn Case.with_heads_before(self, word: Int) -> Case {
   var eased = Case { ..self, must_open_with_v: false, must_end_on_last_line: false }
-  for at in word..eased.words.size { eased.words[at].is_head = false }
+  for at in word..eased.words.size {
+    eased.words[at].was_head = @words[at].is_head
+    eased.words[at].is_head = false
+  }
+
   eased
 }
 
@@ -169,10 +173,11 @@ fn named(case: Case, most_columns: Int) -> Text {
 
 test "the requirement and the words that are named are the ones that the model finds at fault" {
   set_time_limit(120s)
+  odds = each(model.Odds {}, model.heads_after_gaps)
   var kinds = Map<Text, Int>()
   for seed in 0..4000 {
     // A few cases get a column that's narrower than some of their words.
-    drawn = model.random_case(seed)
+    drawn = model.random_case(seed, odds)
     case = if seed < 3800 { drawn } else { Case { ..drawn, width: 2 } }
     most_columns = if seed < 3000 { 11 } else { 1 + seed % 4 }
     at_fault = case.at_fault(most_columns)

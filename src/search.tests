@@ -78,8 +78,7 @@ test "a less even layout is taken if the best one needs too much parchment" {
 }
 
 // Compares the search with the model, and says which way the case went.
-fn check_against_model(seed: Int, most_columns: Int) -> Text {
-  case = model.random_case(seed)
+fn check_against_model(case: model.Case, most_columns: Int) -> Text {
   rules = rules_file.read(case.rules_file())
   layouts = case.layouts()
   shortest = layouts.map(tried => tried.columns).min() else {
@@ -113,8 +112,11 @@ fn check_against_model(seed: Int, most_columns: Int) -> Text {
 
 test "finds the best layout that the model does, and fails only if it has none" {
   set_time_limit(120s)
+  odds = each(model.Odds {}, model.heads_after_gaps)
   var outcomes = Map<Text, Int>()
-  for seed in 0..6000 { outcomes.increment(check_against_model(seed, 1 + seed % 5)) }
+  for seed in 0..6000 {
+    outcomes.increment(check_against_model(model.random_case(seed, odds), 1 + seed % 5))
+  }
 
   // Each way that a case can go has been tried.
   expect outcomes.size == 4
