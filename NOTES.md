@@ -5,7 +5,6 @@
 - **May the spaces between words stretch?** The spec says that only permitted letters do, so every space has the one measured width. Nothing is ever squeezed.
 - **Whose rules for gaps?** Traditions differ, so none is built in. The scribe lists the forms that each kind of gap may take.
 - **Should a gap have a largest size?** Here a gap takes all of its line's spare room, and that never counts against a layout. On a made-up Torah with 130 mm columns, half of the 30 mm `inside` and `indent` gaps came out at over 52 mm, and one at 120 mm. A limit would need more widening elsewhere.
-- **May a fallback be used to reach a head, or to make room for the next gap?** Here it can't, if the line has room for the usual form. So with `inside` and then `indent`, `a {ס} {head} b` is refused unless the line before can be made too full for `b`, though a head could never stand there.
 
 ## Rules that must always hold
 1. Every letter of my text is in the draft exactly once and in its order, and no word is split.
@@ -18,12 +17,13 @@
 
 ## Other rules
 - A line with a gap is never widened, since its gap takes the spare room. Gaps have no upper size. The text's last line isn't widened either.
-- Whether a line has room for a form is judged with no letter widened, and any earlier gap on it at its least size.
+- Whether a line has room for a form is judged with no letter widened, and any earlier gap on it at its least size. A fallback is never used just to make room for the next gap, or to keep a custom.
 - A line's widening is shared among its letters in proportion to their allowances.
 - "Tightest" and "loosest" go by millimeters of widening, among the full lines with no gap. Each column marks its own, with all ties, unless they're all alike. The summary gives the whole draft's.
 - Blank lines may end a column but never open one, where they'd look like margin. A head may be indented by a gap before it.
 - A gap at the very start or end of the text, or two in a row, is a mistake in the file.
 - A refusal names one requirement: the first that fails, in the order of lines and gaps, each head, the opening letter, the ending and the parchment. Others may fail once it's mended.
+- Until a head's turn comes, a gap before it may be written either inside the line or as it would be before a head. So a gap or line is only named if it fails both ways, and if only `inside` works, the head is named.
 - Lines and gaps are judged at the first word that can't be written. The last gap before it is named if it has no room, or if some other form or size of that gap would let the whole section after it be written. Otherwise the line is named.
 - A less even layout is chosen if the most even one needs more parchment than there is. Of two that are equally good, the shorter is chosen.
 - A sheet that's too narrow for the fewest columns is passed over, but may be the last sheet once the others run out. Every sheet is taken to be tall enough.

@@ -80,8 +80,8 @@ The rest are optional.
 
 You choose the gaps' names. To give a gap several forms, list them in the order `inside`,
 `line-end`, and then `indent` or `blank-lines`. A later form is a fallback, which is used only where
-the line has no room for the earlier ones. The layout has as few fallbacks as possible, and then the
-least sum of the squares of its lines' widening.
+the line has no room for the earlier ones. Directly before a `{head}`, `inside` never has room. The
+layout has as few fallbacks as possible, and then the least sum of the squares of its lines' widening.
 
 ## What's proved, and what's tested
 These are proved, for any two files that are accepted:

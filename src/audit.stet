@@ -21,7 +21,7 @@ spec fn has_form(interval: Interval, form: Form) -> Bool {
 
 spec fn had_room_for(rest_of_line: Int, form: Form, next: Word) -> Bool {
   match form {
-    :inside(least) => rest_of_line >= least + width_of(next)
+    :inside(least) => not next.is_head and rest_of_line >= least + width_of(next)
     :line_end(least) => rest_of_line >= least
     :indent(_) | :blank_lines(_) => true
   }

@@ -46,6 +46,7 @@ test "a fallback is only for a line with no room for the usual form" {
   forms = "gap o line-end 3\ngap o blank-lines 1\ngap c inside 2\ngap c indent 1"
   claim passes_with("aaa \{o}/-/b", 3, forms) and not passes_with("aa \{o}/-/b", 3, forms)
   claim passes_with("aa \{c}/>bb", 3, forms) and not passes_with("aa \{c}/>b", 3, forms)
+  claim passes_with("aa \{c}/>\{head} b", 1, forms) and not passes_with("aa \{c}/>b", 1, forms)
 }
 
 test "a head is the first word of a column" {

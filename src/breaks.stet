@@ -59,7 +59,7 @@ fn form_for(gap: Gap, spare: Int, next: Word) -> Form? {
   claim result == layout.first_with_room(gap, spare, next)
 
   gap.forms.first_where(form => match form {
-    :inside(width) => spare >= width + next.width()
+    :inside(width) => not next.is_head and spare >= width + next.width()
     :line_end(width) => spare >= width
     :indent(_) | :blank_lines(_) => true
   })
@@ -110,11 +110,16 @@ pub fn lines_from(start: Start, words: [Word], rules: Rules) -> List<Break> {
     if end == words.size {
       found.push(Break { start, end, ending: :last, cost: Cost {} })
     } else if word.gap_after is some(gap) {
-      form = form_for(gap, spare, words[end]) else break
+      next = words[end]
+      form = form_for(gap, spare, next) else break
       :inside(width) = form else {
         cost = Cost { fallbacks: if form == gap.forms[0] { 0 } else { 1 } }
         found.push(Break { start, end, ending: :gap(form), cost })
         break
+      }
+
+      if next.is_waived_head and form_for(gap, spare, next.as_head()) is some(fallback) {
+        found.push(Break { start, end, ending: :gap(fallback), cost: Cost { fallbacks: 1 } })
       }
 
       has_gap = true

@@ -32,8 +32,13 @@ spec fn rank(rows: [Row]) -> (Int, Int, Int) {
   (rows.sum(row => fallbacks_on(row)), rows.sum(row => unevenness_of(row)), rows.size)
 }
 
+spec fn waives_no_head(words: [Word]) -> Bool {
+  every word in words { not word.is_waived_head }
+}
+
 // Adds one line of the plan, and any blank lines after it.
 fn add_rows(edit rows: List<Row>, choice: Break, words: [Word], rules: Rules) {
+  proved require waives_no_head(words)
   proved require is_ready_for(rows, choice.start, words, rules)
     and layout.is_line(choice, words, rules)
   proved require layout.may_start(words[choice.start.word], rows.size, rules)
@@ -70,7 +75,7 @@ fn add_rows(edit rows: List<Row>, choice: Break, words: [Word], rules: Rules) {
 }
 
 fn write_rows(plan: [Break], words: [Word], rules: Rules) -> List<Row> {
-  proved require layout.is_layout(plan, words, rules)
+  proved require waives_no_head(words) and layout.is_layout(plan, words, rules)
   claim words_in(result) == words
   claim every row in result { line.is_well_written(row.line, rules) }
   claim audit.keeps_traditions(result, rules)
@@ -95,6 +100,7 @@ spec fn is_on_sheets(plan: [Break], used: [Sheet], words: [Word], rules: Rules) 
 }
 
 pub fn make(words: [Word], rules: Rules) -> Draft {
+  proved require waives_no_head(words)
   claim if succeeds { words_in(result.rows) == words }
   claim if succeeds {
     every row in result.rows { line.is_well_written(row.line, rules) }

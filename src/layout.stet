@@ -7,7 +7,7 @@ import ./rules { Count, Form, Gap, Rules }
 // Whether a gap could take this form, if `spare` is left of the line before it.
 pub spec fn has_room(form: Form, spare: Int, next: Word) -> Bool {
   match form {
-    :inside(least) => spare >= least + width_of(next)
+    :inside(least) => not next.is_head and spare >= least + width_of(next)
     :line_end(least) => spare >= least
     :indent(_) | :blank_lines(_) => true
   }
@@ -33,6 +33,15 @@ pub spec fn ending_before(end: Int, spare: Int, words: [Word]) -> Ending? {
   gap = words[end - 1].gap_after else return :flush
   form = first_with_room(gap, spare, words[end]) else return none
   if form is :inside(_) { none } else { :gap(form) }
+}
+
+// Whether this is how the line would have to end if the waived head after it were kept.
+pub spec fn ends_for_waived_head(choice: Break, spare: Int, words: [Word]) -> Bool {
+  0 < choice.end < words.size
+    and words[choice.end].is_waived_head
+    and words[choice.end - 1].gap_after is some(gap)
+    and choice.ending is :gap(form)
+    and form == first_with_room(gap, spare, words[choice.end].as_head())
 }
 
 // An indent or blank lines need no room, so a gap that has one of them never strands a line. The
@@ -61,9 +70,11 @@ pub spec fn is_line(choice: Break, words: [Word], rules: Rules) -> Bool {
   held = words[choice.start.word..choice.end]
   indent = choice.start.indent
   widening = line.widening_needed(held, indent, choice.ending.tail(), rules)
+  spare = line.spare_room(held, indent, rules)
   line.can_write(held, indent, choice.ending.tail(), rules)
     and (every at in choice.start.word + 1..choice.end { not words[at].is_head })
-    and choice.ending == ending_before(choice.end, line.spare_room(held, indent, rules), words)
+    and (choice.ending == ending_before(choice.end, spare, words)
+      or ends_for_waived_head(choice, spare, words))
     and choice.cost.fallbacks == fallbacks(choice.ending, words[choice.end - 1])
     and choice.cost.unevenness == widening * widening
 }

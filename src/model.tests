@@ -38,7 +38,7 @@ const form_lists: List<Text> = [
 // Each of these is drawn once in so many chances.
 pub data Odds { gap: Int = 6, head_after_gap: Int = 12 }
 
-pub const heads_after_gaps = Odds { gap: 3, head_after_gap: 2 }
+pub const heads_after_gaps = Odds { gap: 4, head_after_gap: 2 }
 
 pub fn random_case(seed: Int, odds: Odds = Odds {}) -> Case {
   var rng = random.new(u64(seed)), words = List<CaseWord>()

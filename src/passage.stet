@@ -9,7 +9,12 @@ pub data Word {
   source_line: Int,  // where it is in the text file
   is_head: Bool = false,
   gap_after: Gap? = none,
+  // A refusal waives a head to see whether it's at fault. The word then needn't open a column, but
+  // a gap before it may still fall back as if it did.
+  is_waived_head: Bool = false,
 } where letters.size > 0
+
+pub fn Word.as_head(self) -> Word { Word { ..self, is_head: true } }
 
 pub fn Word.text(self) -> Text { @letters.map(letter => letter.text).join("") }
 
@@ -113,6 +118,7 @@ spec fn is_as_ruled(word: Word, rules: Rules) -> Bool {
   letters = spelling(word.letters)
   is_marker = letters.starts_with("\{") and letters.ends_with("}")
   not is_marker
+    and not word.is_waived_head
     and is_measured(word.letters, rules)
     and if word.gap_after is some(gap) {
       gap.name != "head" and rules.gaps.get(gap.name) is some(listed) and gap.forms == listed.forms

@@ -31,10 +31,16 @@ fn dead_end(words: [Word], rules: Rules) -> Start? {
   none
 }
 
-fn without_heads_from(first: Int, words: [Word]) -> List<Word> {
-  var kept = copy words
-  for at in first..kept.size { kept[at].is_head = false }
-  kept
+// Just unmarking a head could lose a layout, since it lets the gap before it fall back. Waiving it
+// keeps every layout that there is with the head, and every one that there is without it.
+fn waive_heads_from(first: Int, words: [Word]) -> List<Word> {
+  var eased = copy words
+  for at in first..eased.size {
+    eased[at].is_waived_head = words[at].is_head
+    eased[at].is_head = false
+  }
+
+  eased
 }
 
 fn has_layout(words: [Word], rules: Rules) -> Bool { dead_end(words, rules) is none }
@@ -75,14 +81,15 @@ fn blame_line(furthest: Int, words: [Word], rules: Rules) -> Refusal {
   }
 }
 
-// Each head only rules layouts out, so the first that leaves none can be found by halving.
+// Keeping a waived head only rules layouts out, so the first that leaves none can be found by
+// halving.
 fn blame_head(words: [Word], rules: Rules) -> Int {
   var heads = List<Int>()
   for at, word in words {
     if word.is_head { heads.push(at) }
   }
 
-  heads[heads.partition_point(at => has_layout(without_heads_from(at + 1, words), rules))]
+  heads[heads.partition_point(at => has_layout(waive_heads_from(at + 1, words), rules))]
 }
 
 pub fn diagnose(no_plan: NoPlan, words: [Word], rules: Rules) -> Refusal {
@@ -93,7 +100,7 @@ pub fn diagnose(no_plan: NoPlan, words: [Word], rules: Rules) -> Refusal {
 
   free_ending = Rules { ..rules, must_end_on_last_line: false }
   no_customs = Rules { ..free_ending, opening_letter: none }
-  headless = without_heads_from(0, words)
+  headless = waive_heads_from(0, words)
   if dead_end(headless, no_customs) is some(start) {
     return blame_line(start.word, headless, no_customs)
   }

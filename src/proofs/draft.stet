@@ -35,6 +35,7 @@ proof fn keeps_one_more(rows: [Row], row: Row, rules: Rules) {
 // The row at `at` was written from `choice`, and only its blank lines follow it.
 proof fn leaves_right_gap(rows: [Row], at: Int, choice: Break, words: [Word], rules: Rules) {
   require layout.is_line(choice, words, rules), is_right_so_far(rows, words[..choice.end], rules)
+  require waives_no_head(words)
   require 0 <= at and rows.size == at + layout.height(choice)
   require every later in at + 1..rows.size { audit.is_blank(rows[later]) }
   require rows[at].line.words.last() is some(last) and last.word == words[choice.end - 1]
