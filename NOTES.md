@@ -1,10 +1,7 @@
 # Notes
 
 ## Open questions about the spec
-- **May columns differ in width?** Here every column has the one width and number of lines that the scribe gives. Some scrolls vary the width to reach a fixed point, and the two Songs have a layout of their own. Neither is drafted.
-- **May the spaces between words stretch?** The spec says that only permitted letters do, so every space has the one measured width. Nothing is ever squeezed.
-- **Whose rules for gaps?** Traditions differ, so none is built in. The scribe lists the forms that each kind of gap may take.
-- **Should a gap have a largest size?** Here a gap takes all of its line's spare room, and that never counts against a layout. On a made-up Torah with 130 mm columns, half of the 30 mm `inside` and `indent` gaps came out at over 52 mm, and one at 120 mm. A limit would need more widening elsewhere.
+None.
 
 ## Rules that must always hold
 1. Every letter of my text is in the draft exactly once and in its order, and no word is split.
@@ -13,14 +10,18 @@
 4. Every section gap has a form and size that my tradition allows, and every word that must head a column does.
 5. If that can't be done, I'm told which requirement can't be met, and I get no draft.
 6. The columns fit on the sheets that I have, and no sheet is used twice.
-7. I'm never refused when a layout exists, and no layout is more even than the one I get.
+7. I'm never refused when a layout exists, and no layout is better than the one I get.
+8. No gap is smaller or larger than I allow, and no letter is widened on a line while a gap on it could still grow.
 
 ## Other rules
-- A line with a gap is never widened, since its gap takes the spare room. Gaps have no upper size. The text's last line isn't widened either.
-- Whether a line has room for a form is judged with no letter widened, and any earlier gap on it at its least size. A fallback is never used just to make room for the next gap, or to keep a custom.
+- Every column has the one width. Spaces between words never stretch, and no tradition's gaps are built in.
+- On a line that has to reach the edge, the gaps share the spare room equally. One that reaches its largest size stops there, and the others go on. The letters take what's left once they've all stopped, and if they can't, the line can't be written.
+- On a line that ends at a gap or ends the text, nothing is widened, and earlier gaps stay at their least size.
+- Whether a line has room for a form is judged with no letter widened, and that gap and any earlier one at their least sizes. So a largest size never lets a fallback in. A fallback is never used just to make room for the next gap, or to keep a custom.
 - A line's widening is shared among its letters in proportion to their allowances.
-- "Tightest" and "loosest" go by millimeters of widening, among the full lines with no gap. Each column marks its own, with all ties, unless they're all alike. The summary gives the whole draft's.
+- "Tightest" and "loosest" go by millimeters of widening, among the full lines that have no gap or are widened. A line with a gap that needs no widening has no figures or marks. Each column marks its own, with all ties, unless they're all alike. The summary gives the whole draft's.
 - Blank lines may end a column but never open one, where they'd look like margin. A head may be indented by a gap before it.
+- A gap's largest size may equal its least. One that's below it, or on `line-end` or `blank-lines`, is a mistake in the file.
 - A gap at the very start or end of the text, or two in a row, is a mistake in the file.
 - A refusal names one requirement: the first that fails, in the order of lines and gaps, each head, the opening letter, the ending and the parchment. Others may fail once it's mended.
 - Until a head's turn comes, a gap before it may be written either inside the line or as it would be before a head. So a gap or line is only named if it fails both ways, and if only `inside` works, the head is named.
