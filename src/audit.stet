@@ -14,14 +14,14 @@ spec fn has_form(interval: Interval, form: Form) -> Bool {
     :inside(_) => false
     :line_end(least) =>
       interval.rest_of_line >= least and interval.whole_lines == 0 and interval.indent == 0
-    :indent(least) => interval.whole_lines == 0 and interval.indent >= least
+    :indent(size) => interval.whole_lines == 0 and size.allows(interval.indent)
     :blank_lines(count) => interval.whole_lines == count and interval.indent == 0
   }
 }
 
 spec fn had_room_for(rest_of_line: Int, form: Form, next: Word) -> Bool {
   match form {
-    :inside(least) => not next.is_head and rest_of_line >= least + width_of(next)
+    :inside(size) => not next.is_head and rest_of_line >= size.least + width_of(next)
     :line_end(least) => rest_of_line >= least
     :indent(_) | :blank_lines(_) => true
   }

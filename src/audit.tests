@@ -1,5 +1,6 @@
 import ./fixtures { small_rules, words_of }
 import ./line { Line }
+import ./rules { GapSize, Width }
 
 const gaps = "gap p line-end 3\ngap i indent 2\ngap k blank-lines 1\ngap s inside 1\n"
 
@@ -9,8 +10,8 @@ fn rows_of(picture: Str, rules: Rules) -> List<Row> {
   for text in picture.split('/') {
     // The extra word lets a line end with a gap's marker.
     words = words_of(text.trim_chars(">").trim_chars("-") + " a", rules)
-    written = line.write(words[..words.size - 1], 100 * text.count(">"), 0, rules)
-      else panic("the line fits")
+    indent = Width.of(100 * text.count(">")).map(least => GapSize { least })
+    written = line.write(words[..words.size - 1], indent, 0, rules) else panic("the line fits")
     rows.push(Row { line: written, ending: :flush })
   }
 

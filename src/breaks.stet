@@ -5,10 +5,10 @@ import ./layout
 import ./length { Length }
 import ./line
 import ./passage { Word, allowance_of, width_of }
-import ./rules { Form, Gap, Rules }
+import ./rules { Form, Gap, GapSize, Rules }
 
-// A line starts at a word, after a gap of at least `indent` if that isn't 0.
-pub data Start { word: Size, indent: Length = 0 }
+// A line starts at a word, after a gap if it has an `indent`.
+pub data Start { word: Size, indent: GapSize? = none }
 
 pub type Ending =
   | flush      // at the column's edge
@@ -29,7 +29,7 @@ pub fn Cost.plus(self, other: Cost) -> Cost {
 pub data Break { start: Start, end: Size, ending: Ending, cost: Cost }
 
 pub fn Break.next_start(self) -> Start {
-  Start { word: @end, indent: if @ending is :gap(:indent(width)) { width } else { 0 } }
+  Start { word: @end, indent: if @ending is :gap(:indent(size)) { size } else { none } }
 }
 
 pub fn Break.blank_lines(self) -> Int {
@@ -45,13 +45,13 @@ pub fn Ending.tail(self) -> Length? {
   }
 }
 
-// The indent that a line can have if it starts at this word, or 0 if there's no such gap before it.
-pub fn indent_at(word: Int, words: [Word]) -> Length {
+// The indent that a line can have if it starts at this word, if there's such a gap before it.
+pub fn indent_at(word: Int, words: [Word]) -> GapSize? {
   claim result == layout.indent_at(word, words)
 
-  if word == 0 { return 0 }
-  gap = words[word - 1].gap_after else return 0
-  if gap.forms.first_where(form => form is :indent(_)) is some(:indent(width)) { width } else { 0 }
+  if word == 0 { return none }
+  gap = try words[word - 1].gap_after
+  if gap.forms.first_where(form => form is :indent(_)) is some(:indent(size)) { size } else { none }
 }
 
 // The form that a gap takes if `spare` is left of the line before it: the first that has room.
@@ -59,7 +59,7 @@ fn form_for(gap: Gap, spare: Int, next: Word) -> Form? {
   claim result == layout.first_with_room(gap, spare, next)
 
   gap.forms.first_where(form => match form {
-    :inside(width) => not next.is_head and spare >= width + next.width()
+    :inside(size) => not next.is_head and spare >= size.least + next.width()
     :line_end(width) => spare >= width
     :indent(_) | :blank_lines(_) => true
   })
@@ -88,8 +88,8 @@ pub fn lines_from(start: Start, words: [Word], rules: Rules) -> List<Break> {
 
   claim has_every_line(result, start, words.size, words, rules)
 
-  var found = List<Break>(), spare = rules.column.width - start.indent
-  var allowance = 0, has_gap = start.indent > 0
+  var found = List<Break>(), spare = rules.column.width - (start.indent?.least else 0)
+  var allowance = 0, gap_growth: Int = start.indent?.growth() else 0
   for at in start.word..words.size {
     invariant every choice in found {
       choice.start == start and layout.is_line(choice, words, rules)
@@ -97,7 +97,7 @@ pub fn lines_from(start: Start, words: [Word], rules: Rules) -> List<Break> {
 
     invariant has_every_line(found, start, at, words, rules)
     invariant if start.word <= at <= words.size {
-      is_running(start, at, spare, allowance, has_gap, words, rules)
+      is_running(start, at, spare, allowance, gap_growth, words, rules)
     }
 
     proof longer_lines_need_room(start, at, words, rules)
@@ -112,7 +112,7 @@ pub fn lines_from(start: Start, words: [Word], rules: Rules) -> List<Break> {
     } else if word.gap_after is some(gap) {
       next = words[end]
       form = form_for(gap, spare, next) else break
-      :inside(width) = form else {
+      :inside(size) = form else {
         cost = Cost { fallbacks: if form == gap.forms[0] { 0 } else { 1 } }
         found.push(Break { start, end, ending: :gap(form), cost })
         break
@@ -122,10 +122,10 @@ pub fn lines_from(start: Start, words: [Word], rules: Rules) -> List<Break> {
         found.push(Break { start, end, ending: :gap(fallback), cost: Cost { fallbacks: 1 } })
       }
 
-      has_gap = true
-      spare -= width
+      gap_growth += size.growth()
+      spare -= size.least
     } else {
-      widening: i128 = if has_gap { 0 } else { spare }
+      widening: i128 = max(spare - gap_growth, 0)
       if widening <= allowance {
         found.push(Break {
           start,

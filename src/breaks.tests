@@ -7,7 +7,9 @@ const gaps = """
   gap s indent 2
   """
 
-fn choices(text: Str, width: Int, indent: Length = 0) -> List<(Int, Ending, Cost)> {
+const two_or_more = GapSize { least: 200 }
+
+fn choices(text: Str, width: Int, indent: GapSize? = none) -> List<(Int, Ending, Cost)> {
   rules = small_rules(width, 5, gaps)
   lines_from(Start { word: 0, indent }, words_of(text, rules), rules)
     .map(each => (Int(each.end), each.ending, each.cost))
@@ -28,12 +30,12 @@ test "a gap takes the first form that there's room for" {
   expect choices("aa \{p} b", 5) == [(1, :gap(:line_end(300)), Cost {})]
   expect choices("aaa \{p} b", 5) == [(1, :gap(:blank_lines(2)), Cost { fallbacks: 1 })]
   expect choices("a \{s} b", 5) == [(2, :last, Cost {})]
-  expect choices("a \{s} bb", 5) == [(1, :gap(:indent(200)), Cost { fallbacks: 1 })]
+  expect choices("a \{s} bb", 5) == [(1, :gap(:indent(two_or_more)), Cost { fallbacks: 1 })]
 }
 
 test "a gap inside a line makes up its width for free" {
   expect choices("a \{s} b aaaa", 7) == [(2, :flush, Cost {})]
-  expect choices("a aaaa", 7, indent: 200) == [(1, :flush, Cost {})]
+  expect choices("a aaaa", 7, indent: two_or_more) == [(1, :flush, Cost {})]
 }
 
 table Piece | text: Str {
@@ -53,7 +55,7 @@ test "every line that's offered can be written, with the widening that it was co
 ) {
   rules = small_rules(width, 5, gaps)
   words = words_of(pieces.map(piece => piece.text).join(" ") + " a", rules)
-  start = Start { word: 0, indent: if is_indented { 200 } else { 0 } }
+  start = Start { word: 0, indent: if is_indented { two_or_more } else { none } }
   for choice in lines_from(start, words, rules) {
     written = line.write(words[..choice.end], start.indent, choice.ending.tail(), rules)
       else panic("it was offered")

@@ -14,8 +14,9 @@ test "a draft has its rows and the sheets for them" {
 
 test "every layout that's found can be written" {
   set_time_limit(120s)
+  mix = each(model.mixes)
   for seed in 0..2000 {
-    case = model.random_case(seed)
+    case = model.random_case(seed, mix)
     rules = rules_file.read(case.rules_file())
     draft = make(passage.read(case.text_file(), rules), rules) catch _ {
       expect case.layouts().is_empty()

@@ -2,12 +2,12 @@
 import ./breaks { Break, Ending, Start }
 import ./line
 import ./passage { Word, width_of }
-import ./rules { Count, Form, Gap, Rules }
+import ./rules { Count, Form, Gap, GapSize, Rules }
 
 // Whether a gap could take this form, if `spare` is left of the line before it.
 pub spec fn has_room(form: Form, spare: Int, next: Word) -> Bool {
   match form {
-    :inside(least) => not next.is_head and spare >= least + width_of(next)
+    :inside(size) => not next.is_head and spare >= size.least + width_of(next)
     :line_end(least) => spare >= least
     :indent(_) | :blank_lines(_) => true
   }
@@ -19,12 +19,12 @@ pub spec fn first_with_room(gap: Gap, spare: Int, next: Word) -> Form? {
   gap.forms[at]
 }
 
-// The indent that a gap before this word may have. It's 0 if there's none.
-pub spec fn indent_at(word: Int, words: [Word]) -> Int {
-  if not (0 < word <= words.size) { return 0 }
-  gap = words[word - 1].gap_after else return 0
-  at = gap.forms.find_where(form => form is :indent(_)) else return 0
-  if gap.forms[at] is :indent(least) { least } else { 0 }
+// The indent that a gap before this word may have.
+pub spec fn indent_at(word: Int, words: [Word]) -> GapSize? {
+  if not (0 < word <= words.size) { return none }
+  gap = words[word - 1].gap_after else return none
+  at = gap.forms.find_where(form => form is :indent(_)) else return none
+  if gap.forms[at] is :indent(size) { size } else { none }
 }
 
 // How a line has to end if it stops before the word at `end`. It's none if it can't stop there.
@@ -110,7 +110,7 @@ pub spec fn finishes(
 
   if plan.size == 0 {
     return start.word == words.size
-      and start.indent == 0
+      and start.indent is none
       and (not rules.must_end_on_last_line or lines_above % rules.column.lines == 0)
   }
 

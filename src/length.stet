@@ -1,7 +1,9 @@
 // Lengths on the parchment. They're whole hundredths of a millimeter, so sums are exact.
 
 // The limit of 100 meters only keeps the arithmetic in range.
-pub type Length = Int where 0 <= it <= 10_000_000
+pub const longest = 10_000_000
+
+pub type Length = Int where 0 <= it <= longest
 
 type Millimeters = Decimal(2)
 

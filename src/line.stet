@@ -1,7 +1,7 @@
 // Fits given words into one line: how wide each blank is, and how far each letter is widened.
 import ./length { Length }
 import ./passage { Word, allowance_of, width_of }
-import ./rules { Rules }
+import ./rules { GapSize, Rules }
 
 pub type WrittenWord {
   pub readonly word: Word,
@@ -29,7 +29,7 @@ spec fn measured_word(written: WrittenWord) -> Int {
 // An ordinary space is never stretched, and a gap inside a line is one that the tradition allows.
 spec fn is_right_blank(blank: Int, before: Word, rules: Rules) -> Bool {
   gap = before.gap_after else return blank == rules.space
-  any form in gap.forms { form is :inside(least) and blank >= least }
+  any form in gap.forms { form is :inside(size) and size.allows(blank) }
 }
 
 pub spec fn is_well_written(line: Line, rules: Rules) -> Bool {
@@ -45,27 +45,38 @@ pub spec fn least_blank(word: Word, rules: Rules) -> Int {
   claim result >= 0
 
   gap = word.gap_after else return rules.space
-  if gap.forms.first() is some(:inside(least)) { least } else { 0 }
+  if gap.forms.first() is some(:inside(size)) { size.least } else { 0 }
 }
+
+// How much that blank may gain. It's 0 for an ordinary space.
+pub spec fn growth_after(word: Word) -> Int {
+  claim result >= 0
+
+  gap = word.gap_after else return 0
+  if gap.forms.first() is some(:inside(size)) { size.growth() } else { 0 }
+}
+
+pub spec fn least_indent(indent: GapSize?) -> Int { indent?.least else 0 }
+pub spec fn indent_growth(indent: GapSize?) -> Int { indent?.growth() else 0 }
 
 // The words that have another after them on their line.
 pub spec fn all_but_last(words: [Word]) -> [Word] { words[..max(words.size - 1, 0)] }
 
 // What's left of a line if nothing is widened, and each blank is as small as it may be.
-pub spec fn spare_room(words: [Word], indent: Int, rules: Rules) -> Int {
+pub spec fn spare_room(words: [Word], indent: GapSize?, rules: Rules) -> Int {
   rules.column.width
-    - indent
+    - least_indent(indent)
     - words.sum(word => width_of(word))
     - all_but_last(words).sum(word => least_blank(word, rules))
 }
 
-// What the letters have to gain in all. It's nothing if a blank can take the spare room.
-pub spec fn widening_needed(words: [Word], indent: Int, tail: Length?, rules: Rules) -> Int {
-  has_gap = indent > 0 or any word in all_but_last(words) { word.gap_after is not none }
-  if has_gap or tail is not none { 0 } else { spare_room(words, indent, rules) }
+// What the letters have to gain in all. It's the spare room that no blank can take.
+pub spec fn widening_needed(words: [Word], indent: GapSize?, tail: Length?, rules: Rules) -> Int {
+  growth = indent_growth(indent) + all_but_last(words).sum(word => growth_after(word))
+  if tail is not none { 0 } else { max(spare_room(words, indent, rules) - growth, 0) }
 }
 
-pub spec fn can_write(words: [Word], indent: Int, tail: Length?, rules: Rules) -> Bool {
+pub spec fn can_write(words: [Word], indent: GapSize?, tail: Length?, rules: Rules) -> Bool {
   (every word in all_but_last(words) { least_blank(word, rules) > 0 })
     and spare_room(words, indent, rules) >= (tail else 0)
     and widening_needed(words, indent, tail, rules) <= words.sum(word => allowance_of(word))
@@ -97,6 +108,26 @@ fn share(total: Length, weights: [Int]) -> List<Int> {
   parts
 }
 
+// Divides `total` equally, except that a part stops at its limit while the others go on.
+fn share_equally(total: Length, limits: [Int]) -> List<Int> {
+  proved require every limit in limits { limit >= 0 }
+  proved require total <= limits.sum()
+  claim result.size == limits.size and result.sum() == total
+  claim every at, part in result { 0 <= part <= limits[at] }
+
+  // Each part rises to this level or to its limit, until there's too little left to go round.
+  var level = 0, left = total
+  loop {
+    growing = limits.count(limit => limit > level)
+    if left == 0 or left < growing { break }
+    level += left / growing
+    left = total - limits.sum(limit => min(limit, level))
+  }
+
+  remainders = share(left, limits.map(limit => if limit > level { 1 } else { 0 }))
+  List.filled_by(limits.size, at => min(limits[at], level) + remainders[at])
+}
+
 // Every letter that may widen takes the same fraction of its allowance.
 fn widen(word: Word, blank_before: Int, extra: Length) -> WrittenWord {
   proved require 0 <= extra <= word.letters.sum(letter => letter.allowance)
@@ -107,25 +138,22 @@ fn widen(word: Word, blank_before: Int, extra: Length) -> WrittenWord {
   WrittenWord { word, blank_before, widening: share(extra, allowances) }
 }
 
-// The least blank between this word and the next on one line. It's none if they can't share one.
-fn least_blank_after(word: Word, rules: Rules) -> Length? {
-  claim if result is some(blank) { is_right_blank(blank, word, rules) and blank > 0 }
-  claim (result else 0) == least_blank(word, rules)
+// The sizes that the blank after this word may have. It's none if the next word can't share its
+// line.
+fn size_after(word: Word, rules: Rules) -> GapSize? {
+  claim (result?.least else 0) == least_blank(word, rules)
+  claim (result?.growth() else 0) == growth_after(word)
 
-  gap = word.gap_after else return rules.space
-  for form in gap.forms {
-    if form is :inside(width) { return width }
-  }
-
-  none
+  gap = word.gap_after else return GapSize { least: rules.space, largest: rules.space }
+  if gap.forms.first() is some(:inside(size)) { size } else { none }
 }
 
 // Writes the words across the column, or returns none if they can't be made to fit it.
 //
-// The line begins with a gap of at least `indent`, unless that's 0. If it has a `tail`, it ends
-// with a blank of at least that. Spare room goes to the tail, or else to the gaps, and letters are
-// widened only if the line has neither.
-pub fn write(words: [Word], indent: Length, tail: Length?, rules: Rules) -> Line? {
+// The line begins with a gap if it has an `indent`. If it has a `tail`, it ends with a blank of at
+// least that, which takes all the spare room. Otherwise the gaps take what they can, and the
+// letters the rest.
+pub fn write(words: [Word], indent: GapSize?, tail: Length?, rules: Rules) -> Line? {
   claim if words.size > 0 {
     (result is not none) == can_write(words, indent, tail, rules)
   }
@@ -142,28 +170,31 @@ pub fn write(words: [Word], indent: Length, tail: Length?, rules: Rules) -> Line
   }
 
   claim if result is some(line) and line.words.first() is some(first) {
-    if indent == 0 { first.blank_before == 0 } else { first.blank_before >= indent }
+    if indent is some(size) { size.allows(first.blank_before) } else { first.blank_before == 0 }
   }
 
-  var blanks = List<Int>(), is_gap = List<Int>()
+  var blanks = List<Int>(), growths = List<Int>()
   for at in 0..words.size {
-    invariant blanks.size == at and is_gap.size == at
-    invariant if at > 0 { blanks[0] == indent and (indent > 0 or is_gap[0] == 0) }
+    invariant blanks.size == at and growths.size == at
+    invariant every growth in growths { growth >= 0 }
     invariant if at > 0 {
-      blanks.sum() == indent + words[..at - 1].sum(word => least_blank(word, rules))
+      blanks[0] == least_indent(indent) and growths[0] == indent_growth(indent)
+    }
+
+    invariant if at > 0 {
+      blanks.sum() == least_indent(indent) + words[..at - 1].sum(word => least_blank(word, rules))
+        and growths.sum() == indent_growth(indent) + words[..at - 1].sum(word => growth_after(word))
         and (every word in words[..at - 1] { least_blank(word, rules) > 0 })
-        and (is_gap.sum() > 0)
-          == (indent > 0 or any word in words[..at - 1] { word.gap_after is not none })
     }
 
     invariant every done in 1..at {
-      is_right_blank(blanks[done], words[done - 1], rules)
-        and (words[done - 1].gap_after is not none or is_gap[done] == 0)
+      blanks[done] == least_blank(words[done - 1], rules)
+        and growths[done] == growth_after(words[done - 1])
     }
 
-    blanks.push(if at == 0 { indent } else { try least_blank_after(words[at - 1], rules) })
-    has_gap = if at == 0 { indent > 0 } else { words[at - 1].gap_after is not none }
-    is_gap.push(if has_gap { 1 } else { 0 })
+    size = if at == 0 { indent } else { some(try size_after(words[at - 1], rules)) }
+    blanks.push(size?.least else 0)
+    growths.push(size?.growth() else 0)
   }
 
   least_width = blanks.sum() + words.sum(word => word.width()) + (tail else 0)
@@ -173,14 +204,14 @@ pub fn write(words: [Word], indent: Length, tail: Length?, rules: Rules) -> Line
 
   spare = try Length.of(rules.column.width - least_width)
   for_tail = if tail is none { 0 } else { spare }
-  for_gaps = if is_gap.sum() > 0 { spare - for_tail } else { 0 }
+  for_gaps = min(spare - for_tail, growths.sum())
   for_letters = spare - for_tail - for_gaps
   allowances = words.map(word => word.allowance())
   prove allowances.sum() == words.sum(word => allowance_of(word))
   prove if words.size > 0 { for_letters == widening_needed(words, indent, tail, rules) }
   if for_letters > allowances.sum() { return none }
 
-  gap_extras = share(for_gaps, is_gap)
+  gap_extras = share_equally(for_gaps, growths)
   word_extras = share(for_letters, allowances)
   var written = List<WrittenWord>()
   for at, word in words {

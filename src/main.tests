@@ -142,3 +142,21 @@ test "a head is named if the gap before it can only be inside a line" with scena
     )
   })
 }
+
+const closed_gap = "gap s inside 4 to 6\ngap s indent 4 to 6"
+
+test "a gap is named if its largest size leaves a line that can't be filled" with scenarios {
+  with_tool(() => {
+    first = "'bb' (word 1, on line 1 of the text)"
+    expect run_narrow(4, closed_gap, "bb \{s} bb bbbbb") == refused(
+      "the gap \{s} after {first} can't be met: once it's written as you allow, no line can be filled within the letters' limits, starting at {first}"
+    )
+  })
+}
+
+test "a largest size below the least is a mistake in the rules" with scenarios {
+  with_tool(() => {
+    expect run_narrow(4, "gap s inside 6 to 4", "aa \{s} bb")
+      == bad_input("rules, line 7: the gap's largest size is below its least")
+  })
+}

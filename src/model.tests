@@ -3,7 +3,7 @@
 import random
 import ./fixtures
 
-pub data GapForm { kind: Text, size: Int }
+pub data GapForm { kind: Text, size: Int, largest: Int? = none }
 
 // A word that `was_head` needn't open a column, and the gap before it may be written as if it did.
 pub data CaseWord { text: Text, is_head: Bool, gap: List<GapForm>, was_head: Bool = false }
@@ -35,25 +35,35 @@ const form_lists: List<Text> = [
   "inside line-end blank-lines",
 ]
 
-// Each of these is drawn once in so many chances.
-pub data Odds { gap: Int = 6, head_after_gap: Int = 12 }
+// A gap, and a head after one, are each drawn once in so many chances.
+pub data Mix { gap: Int = 6, head_after_gap: Int = 12, has_largest_sizes: Bool = false }
 
-pub const heads_after_gaps = Odds { gap: 4, head_after_gap: 2 }
+pub const mixes: List<Mix> = [
+  Mix {},
+  Mix { gap: 4, head_after_gap: 2 },
+  Mix { gap: 4, head_after_gap: 6, has_largest_sizes: true },
+]
 
-pub fn random_case(seed: Int, odds: Odds = Odds {}) -> Case {
+pub fn random_case(seed: Int, mix: Mix) -> Case {
   var rng = random.new(u64(seed)), words = List<CaseWord>()
   count = 1 + rng.below(11)
   for at in 0..count {
     var gap = List<GapForm>()
-    if at < count - 1 and rng.below(odds.gap) == 0 {
+    if at < count - 1 and rng.below(mix.gap) == 0 {
       for kind in form_lists[rng.below(form_lists.size)].words() {
-        gap.push(GapForm { kind, size: 1 + rng.below(if kind == "blank-lines" { 2 } else { 5 }) })
+        size = 1 + rng.below(if kind == "blank-lines" { 2 } else { 5 })
+        is_limited = mix.has_largest_sizes and kind is "inside" | "indent" and rng.below(5) > 0
+        gap.push(GapForm {
+          kind,
+          size,
+          largest: if is_limited { size + rng.below(2) } else { none },
+        })
       }
     }
 
     text = vocabulary[rng.below(vocabulary.size)]
     follows_gap = at > 0 and not words[at - 1].gap.is_empty()
-    is_head = rng.below(if follows_gap { odds.head_after_gap } else { 12 }) == 0
+    is_head = rng.below(if follows_gap { mix.head_after_gap } else { 12 }) == 0
     words.push(CaseWord { text, is_head, gap })
   }
 
@@ -80,7 +90,10 @@ pub fn Case.text_file(self) -> Text {
 pub fn Case.rules_file(self, parchment: Str = fixtures.plenty_of_parchment) -> Text {
   var more = ""
   for at, word in @words {
-    for form in word.gap { more.add("gap g{at} {form.kind} {form.size}\n") }
+    for form in word.gap {
+      limit = if form.largest is some(largest) { " to {largest}" } else { "" }
+      more.add("gap g{at} {form.kind} {form.size}{limit}\n")
+    }
   }
 
   if @must_open_with_v { more.add("columns-begin-with v\n") }
@@ -91,7 +104,7 @@ pub fn Case.rules_file(self, parchment: Str = fixtures.plenty_of_parchment) -> T
 // Tries one choice of what follows each word: "space", "break", "end" or a gap's form. Even
 // if it fails, `furthest` is raised to the last word at which it started a line.
 fn Case.try_layout(self, joints: [GapForm], edit furthest: Int) -> Layout? {
-  var rows = List<Text>(), row = "", used = 0, slack = 0, has_blank = false
+  var rows = List<Text>(), row = "", used = 0, slack = 0, gap_slack = 0
   var starts_row = true, fallbacks = 0, unevenness = 0
   for at, word in @words {
     opens_column = starts_row and rows.size % @lines == 0
@@ -114,19 +127,21 @@ fn Case.try_layout(self, joints: [GapForm], edit furthest: Int) -> Layout? {
       if used + form.size + next_word <= @width { return none }  // There was room for this one.
     }
 
+    may_gain = if joint.largest is some(largest) { largest - joint.size } else { @width }
     starts_row = joint.kind != "space" and joint.kind != "inside"
     if not starts_row {
       row.add(" ")
       used += joint.size
-      if joint.kind == "inside" { has_blank = true }
+      if joint.kind == "inside" { gap_slack += may_gain }
       continue
     }
 
     short_by = @width - used
     if short_by < (if joint.kind == "line-end" { joint.size } else { 0 }) { return none }
-    if joint.kind == "break" and not has_blank {
-      if short_by > slack { return none }
-      unevenness += short_by * short_by
+    if joint.kind == "break" and short_by > gap_slack {
+      widening = short_by - gap_slack
+      if widening > slack { return none }
+      unevenness += widening * widening
     }
 
     rows.push(row)
@@ -135,9 +150,10 @@ fn Case.try_layout(self, joints: [GapForm], edit furthest: Int) -> Layout? {
       rows.push("-")
     }
 
-    has_blank = joint.kind == "indent"
-    row = if has_blank { ">" } else { "" }
-    used = if has_blank { joint.size } else { 0 }
+    is_indented = joint.kind == "indent"
+    row = if is_indented { ">" } else { "" }
+    used = if is_indented { joint.size } else { 0 }
+    gap_slack = if is_indented { may_gain } else { 0 }
     slack = 0
   }
 

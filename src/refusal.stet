@@ -7,7 +7,7 @@ import ./breaks { Start }
 import ./length
 import ./line
 import ./passage { Word }
-import ./rules { Gap, Rules }
+import ./rules { Gap, GapSize, Rules }
 import ./search { NoPlan }
 import ./sheets
 
@@ -50,7 +50,7 @@ fn has_layout(words: [Word], rules: Rules) -> Bool { dead_end(words, rules) is n
 fn first_unwritable(furthest: Int, words: [Word], rules: Rules) -> Int {
   var within_reach = List<Int>()
   for at in furthest..words.size {
-    if line.write(words[furthest..at + 1], 0, 0, rules) is none { break }
+    if line.write(words[furthest..at + 1], none, 0, rules) is none { break }
     within_reach.push(at)
   }
 
@@ -62,7 +62,8 @@ fn first_unwritable(furthest: Int, words: [Word], rules: Rules) -> Int {
 fn could_other_form_help(gap_at: Int, words: [Word], rules: Rules) -> Bool {
   rest = words[gap_at + 1..]
   section = rest[..(rest.find_where(word => word.gap_after is not none) else rest.size - 1) + 1]
-  before = Word { ..words[gap_at], gap_after: Gap { name: "", forms: [:indent(1)] } }
+  any_indent = Gap { name: "", forms: [:indent(GapSize { least: 1 })] }
+  before = Word { ..words[gap_at], gap_after: any_indent }
   has_layout(section, rules) or has_layout([before] + section, rules)
 }
 

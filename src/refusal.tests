@@ -126,6 +126,11 @@ fn Case.has_better_form(self, gap_at: Int) -> Bool {
   false
 }
 
+// Lines that come after a gap are counted apart, to be sure that some are tried.
+fn Case.line_at(self, start: Int) -> Text {
+  "{if @words[..start].all(word => word.gap.is_empty()) { "line" } else { "line-past-gap" }} {start}"
+}
+
 // What to name in a case that has no heads or customs, and no layout.
 fn Case.line_or_gap_at_fault(self) -> Text {
   var written = 1
@@ -136,7 +141,7 @@ fn Case.line_or_gap_at_fault(self) -> Text {
     return "gap g{at} after {at} leaves line {@furthest_start()}"
   }
 
-  "{if gap_at is none { "line" } else { "line-past-gap" }} {@furthest_start()}"
+  @line_at(@furthest_start())
 }
 
 // What the model would name, going by the order in NOTES.md.
@@ -161,7 +166,7 @@ fn named(case: Case, most_columns: Int) -> Text {
   rules = rules_file.read(case.rules_file(parchment)) catch e { panic("{e.message}") }
   match refusal_for(words_of(case.text_file(), rules), rules) else return "nothing" {
     :too_wide(at) => "too-wide {at}"
-    :unfillable(at) => "{if case.words[..at].all(word => word.gap.is_empty()) { "line" } else { "line-past-gap" }} {at}"
+    :unfillable(at) => case.line_at(at)
     :gap_after(at, gap) => "no-room {gap.name} after {at}"
     :gap_before_line(at, gap, line_start) => "gap {gap.name} after {at} leaves line {line_start}"
     :head(at) => "head {at}"
@@ -173,11 +178,11 @@ fn named(case: Case, most_columns: Int) -> Text {
 
 test "the requirement and the words that are named are the ones that the model finds at fault" {
   set_time_limit(120s)
-  odds = each(model.Odds {}, model.heads_after_gaps)
+  mix = each(model.mixes)
   var kinds = Map<Text, Int>()
   for seed in 0..4000 {
     // A few cases get a column that's narrower than some of their words.
-    drawn = model.random_case(seed, odds)
+    drawn = model.random_case(seed, mix)
     case = if seed < 3800 { drawn } else { Case { ..drawn, width: 2 } }
     most_columns = if seed < 3000 { 11 } else { 1 + seed % 4 }
     at_fault = case.at_fault(most_columns)

@@ -9,11 +9,23 @@ pub type Count = Int where 1 <= it <= 1000
 // A letter as he writes it. It may be widened by up to `allowance`.
 pub data Letter { text: Text, width: Width, allowance: Length }
 
-// A way of writing a section gap. Each width is the least that may be left blank.
+// How wide a gap's blank may be.
+pub data GapSize { least: Width, largest: Width? = none } where least <= (largest else least)
+
+pub spec fn GapSize.allows(self, blank: Int) -> Bool {
+  blank >= @least and if @largest is some(largest) { blank <= largest }
+}
+
+// How much the blank may gain over its least size. With no largest, it's more than any line has.
+pub fn GapSize.growth(self) -> Length {
+  if @largest is some(largest) { largest - @least } else { length.longest }
+}
+
+// A way of writing a section gap.
 pub type Form =
-  | inside(Width)       // between two words of one line
-  | line_end(Width)     // the rest of the line, with the next section starting the next line
-  | indent(Width)       // at the start of the next line, wherever the last section ended
+  | inside(GapSize)     // between two words of one line
+  | line_end(Width)     // at least this much of the line, with the next section starting the next
+  | indent(GapSize)     // at the start of the next line, wherever the last section ended
   | blank_lines(Count)  // whole lines, wherever the last section ended
 
 // The form's name in the rules file.

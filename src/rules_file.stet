@@ -3,7 +3,7 @@ part proofs/rules_file
 
 import unicode
 import ./length { Length }
-import ./rules { Column, Count, Form, Gap, Letter, Parchment, Rules, Width }
+import ./rules { Column, Count, Form, Gap, GapSize, Letter, Parchment, Rules, Width }
 import ./source { Mistake }
 import ./stated
 
@@ -13,7 +13,7 @@ table Setting    | word: Str            | usage: Str          | may_repeat: Bool
   space          | "space"              | "MM"                | false
   letter         | "letter"             | "LETTER MM [to MM]" | true
   unstretched    | "unstretched"        | "WORD"              | true
-  gap            | "gap"                | "NAME inside|line-end|indent MM, or NAME blank-lines COUNT" | true
+  gap            | "gap"                | "NAME inside|indent MM [to MM], NAME line-end MM, or NAME blank-lines COUNT" | true
   opening_letter | "columns-begin-with" | "LETTER"            | false
   ending         | "end-on-last-line"   | "nothing"           | false
   sheet          | "sheet"              | "MM [x COUNT]"      | true
@@ -49,6 +49,16 @@ fn read_length(text: Str) -> Length {
 
 fn read_width(text: Str) -> Width {
   Width.of(read_length(text)) else fail Problem { message: "this width can't be 0" }
+}
+
+fn read_size(least: Str, largest: Str? = none) -> GapSize {
+  smallest = read_width(least)
+  widest = read_width(largest else return GapSize { least: smallest })
+  if widest < smallest {
+    fail Problem { message: "the gap's largest size is below its least" }
+  }
+
+  GapSize { least: smallest, largest: widest }
 }
 
 fn read_count(text: Str) -> Count {
@@ -118,9 +128,13 @@ fn Reader.read_line(edit self, line: source.Line, earlier: ProofOnly<List<source
     (:letter, [text, width, "to", widest]) =>
       @add_letter(text, read_width(width), read_width(widest))
     (:unstretched, [word]) => @unstretched.push(word)
-    (:gap, [name, "inside", width]) => @add_form(name, :inside(read_width(width)))
+    (:gap, [name, "inside", least]) => @add_form(name, :inside(read_size(least)))
+    (:gap, [name, "inside", least, "to", largest]) =>
+      @add_form(name, :inside(read_size(least, largest)))
     (:gap, [name, "line-end", width]) => @add_form(name, :line_end(read_width(width)))
-    (:gap, [name, "indent", width]) => @add_form(name, :indent(read_width(width)))
+    (:gap, [name, "indent", least]) => @add_form(name, :indent(read_size(least)))
+    (:gap, [name, "indent", least, "to", largest]) =>
+      @add_form(name, :indent(read_size(least, largest)))
     (:gap, [name, "blank-lines", count]) => @add_form(name, :blank_lines(read_count(count)))
     (:opening_letter, [text]) => @opening_letter = text
     (:ending, []) => {}

@@ -18,7 +18,7 @@ test "reads every setting" {
     unstretched הוה
     gap פ line-end 27
     gap פ blank-lines 1
-    gap ס inside 27
+    gap ס inside 27 to 40.5
     gap ס indent 28
     columns-begin-with ו
     end-on-last-line
@@ -33,7 +33,16 @@ test "reads every setting" {
     unstretched: ["הוה"],
     gaps: Map.of_pairs([
       ("פ", Gap { name: "פ", forms: [:line_end(2700), :blank_lines(1)] }),
-      ("ס", Gap { name: "ס", forms: [:inside(2700), :indent(2800)] }),
+      (
+        "ס",
+        Gap {
+          name: "ס",
+          forms: [
+            :inside(GapSize { least: 2700, largest: 4050 }),
+            :indent(GapSize { least: 2800 }),
+          ],
+        },
+      ),
     ]),
     opening_letter: "ו",
     must_end_on_last_line: true,
@@ -75,6 +84,17 @@ test "a mistake is named with its line" {
   expect complaint("gap head inside 1") == "1: \{head} marks a column's head, and not a gap"
   expect complaint("columns-per-sheet 4 to 3") == "1: 4 is more than 3"
   expect complaint("columns-per-sheet 3 to 3\nx") == "2: there's no setting called 'x'"
+}
+
+test "a largest size may equal the least, but not be below it" {
+  form = each("inside", "indent")
+  expect complaint("{required}\ngap s {form} 4 to 4") == "accepted"
+  expect complaint("gap s {form} 4 to 3.99") == "1: the gap's largest size is below its least"
+}
+
+test "only a gap that's inside a line or an indent has a largest size" {
+  expect complaint("gap s {each("line-end 4 to 6", "blank-lines 1 to 2", "inside 4 to")}")
+    == "1: gap takes NAME inside|indent MM [to MM], NAME line-end MM, or NAME blank-lines COUNT"
 }
 
 test "a gap's forms go from the most demanding to the least" {

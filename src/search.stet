@@ -31,19 +31,18 @@ fn may_reach(at: Size, lines_above: Int, words: [Word], rules: Rules) -> Bool {
 
 // Each word has two starts, since only one of a gap's forms is an indent.
 fn slot(start: Start) -> Int {
-  2 * start.word + if start.indent > 0 { 1 } else { 0 }
+  2 * start.word + if start.indent is not none { 1 } else { 0 }
 }
 
 // The start that has this slot. It's none if no line can be indented there.
 fn start_in(at: Int, words: [Word]) -> Start? {
   proved require 0 <= at < 2 * words.size
   claim if result is some(start) { slot(start) == at and is_start(start, words) }
-  claim if result is none { at % 2 == 1 and layout.indent_at(at / 2, words) == 0 }
+  claim if result is none { at % 2 == 1 and layout.indent_at(at / 2, words) is none }
 
   word = at / 2
   if at % 2 == 0 { return Start { word } }
-  indent = breaks.indent_at(word, words)
-  if indent > 0 { Start { word, indent } } else { none }
+  Start { word, indent: try breaks.indent_at(word, words) }
 }
 
 // Drops the states of a start that break a fixed point, and those that can't be the best.

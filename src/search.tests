@@ -7,7 +7,7 @@ fn planned(text: Str, rules: Rules, most_columns: Int = 99) -> Text {
   words = words_of(text, rules)
   var lines = List<Text>()
   for line in best_plan(words, rules, most_columns) {
-    indent = if line.start.indent > 0 { ">" } else { "" }
+    indent = if line.start.indent is not none { ">" } else { "" }
     lines.push(indent + words[line.start.word..line.end].map(word => word.text()).join(" "))
     lines.grow_by(line.blank_lines(), "-")
   }
@@ -26,7 +26,7 @@ test "earlier lines are loosened to bring a word to the head of a column" {
   expect planned("W W W W W W \{head} a", small_rules(5, 3)) == "W W/W W/W W/a"
   expect planned("W W W \{head} a", small_rules(5, 2)) fails NoPlan.stuck(Start {
     word: 2,
-    indent: 0,
+    indent: none,
   })
 }
 
@@ -34,7 +34,7 @@ test "each column after the first opens with the custom's letter, or with a head
   rules = small_rules(5, 1, "columns-begin-with v")
   expect planned("W W v W W", rules) == "W W/v W W"
   expect planned("W W \{head} a W W", rules) == "W W/a W W"
-  expect planned("W W a W W", rules) fails NoPlan.stuck(Start { word: 0, indent: 0 })
+  expect planned("W W a W W", rules) fails NoPlan.stuck(Start { word: 0, indent: none })
 }
 
 test "the text can be made to end on a column's last line" {
@@ -51,7 +51,7 @@ test "a fallback form is used only if the usual one can't be, however uneven tha
 test "a fallback isn't used to reach a head when there's room for the usual form" {
   rules = small_rules(5, 2, "gap p line-end 3\ngap p blank-lines 1")
   expect planned("aaa \{p} \{head} b", rules) == "aaa/-/b"
-  expect planned("aa \{p} \{head} b", rules) fails NoPlan.stuck(Start { word: 0, indent: 0 })
+  expect planned("aa \{p} \{head} b", rules) fails NoPlan.stuck(Start { word: 0, indent: none })
 }
 
 test "a gap can be an indent" {
@@ -60,12 +60,18 @@ test "a gap can be an indent" {
   expect planned("aa \{s} b aa", rules) == "aa/>b/aa"
 }
 
+test "a largest size never lets a fallback in" {
+  rules = small_rules(7, 9, "gap s inside 2 to 3\ngap s indent 1")
+  expect planned("a \{s} W aaaaaaa", rules) == "a W/aaaaaaa"
+  expect planned("a \{s} b aaaaaaa", rules) fails NoPlan.stuck(Start { word: 0, indent: none })
+}
+
 test "blank lines may end a column, but never open one" {
   text = "aaa aaa \{book} b"
   expect planned(text, small_rules(3, 4, "gap book blank-lines 2")) == "aaa/aaa/-/-/b"
   expect planned(text, small_rules(3, 3, "gap book blank-lines 2")) fails NoPlan.stuck(Start {
     word: 1,
-    indent: 0,
+    indent: none,
   })
 }
 
@@ -112,10 +118,10 @@ fn check_against_model(case: model.Case, most_columns: Int) -> Text {
 
 test "finds the best layout that the model does, and fails only if it has none" {
   set_time_limit(120s)
-  odds = each(model.Odds {}, model.heads_after_gaps)
+  mix = each(model.mixes)
   var outcomes = Map<Text, Int>()
   for seed in 0..6000 {
-    outcomes.increment(check_against_model(model.random_case(seed, odds), 1 + seed % 5))
+    outcomes.increment(check_against_model(model.random_case(seed, mix), 1 + seed % 5))
   }
 
   // Each way that a case can go has been tried.

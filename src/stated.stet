@@ -1,6 +1,6 @@
 // What a rules file says, as README.md's tables describe it. Only claims use this.
 import ./length
-import ./rules { Form, Gap, Letter, Rules, Width }
+import ./rules { Form, Gap, GapSize, Letter, Rules, Width }
 import ./source { Line }
 
 // The lines that begin with a setting's name.
@@ -52,11 +52,23 @@ pub spec fn are_letters(given: [Line], letters: Map<Text, Letter>) -> Bool {
     and every at, entry in entries { is_letter(given[at], entry.key, entry.value) }
 }
 
+pub spec fn is_sized(line: Line, form: Str, size: GapSize) -> Bool {
+  match line.words {
+    [_, _, word, least] =>
+      word == form and length.read(least) == size.least and size.largest is none
+    [_, _, word, least, "to", largest] => word == form
+      and length.read(least) == size.least
+      and size.largest is some(limit)
+      and length.read(largest) == limit
+    else => false
+  }
+}
+
 pub spec fn is_form(line: Line, form: Form) -> Bool {
   match form {
-    :inside(width) => line.words is [_, _, "inside", text] and length.read(text) == width
+    :inside(size) => is_sized(line, "inside", size)
     :line_end(width) => line.words is [_, _, "line-end", text] and length.read(text) == width
-    :indent(width) => line.words is [_, _, "indent", text] and length.read(text) == width
+    :indent(size) => is_sized(line, "indent", size)
     :blank_lines(count) => line.words is [_, _, "blank-lines", text] and text.to_int() == count
   }
 }

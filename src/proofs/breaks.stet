@@ -6,7 +6,7 @@ spec fn is_running(
   at: Int,
   spare: Int,
   allowance: Int,
-  has_gap: Bool,
+  gap_growth: Int,
   words: [Word],
   rules: Rules,
 ) -> Bool {
@@ -14,11 +14,11 @@ spec fn is_running(
   done = words[start.word..at]
   spare
       == rules.column.width
-        - start.indent
+        - line.least_indent(start.indent)
         - done.sum(word => width_of(word))
         - done.sum(word => line.least_blank(word, rules))
     and allowance == done.sum(word => allowance_of(word))
-    and has_gap == (start.indent > 0 or any word in done { word.gap_after is not none })
+    and gap_growth == line.indent_growth(start.indent) + done.sum(word => line.growth_after(word))
     and (every word in done { line.least_blank(word, rules) > 0 })
     and every before in start.word + 1..at { not words[before].is_head }
 }
@@ -38,7 +38,7 @@ proof fn longer_lines_need_room(start: Start, at: Int, words: [Word], rules: Rul
   }
 }
 
-proof fn less_room(words: [Word], count: Int, indent: Int, rules: Rules) {
+proof fn less_room(words: [Word], count: Int, indent: GapSize?, rules: Rules) {
   require 0 < count <= words.size
   claim line.spare_room(words, indent, rules) <= line.spare_room(words[..count], indent, rules)
 }

@@ -23,7 +23,11 @@ spec fn is_ready_for(rows: [Row], start: Start, words: [Word], rules: Rules) -> 
 
 spec fn begins(first: WrittenWord, start: Start, word: Word) -> Bool {
   first.word == word
-    and if start.indent == 0 { first.blank_before == 0 } else { first.blank_before >= start.indent }
+    and if start.indent is some(size) {
+      size.allows(first.blank_before)
+    } else {
+      first.blank_before == 0
+    }
 }
 
 proof fn keeps_one_more(rows: [Row], row: Row, rules: Rules) {

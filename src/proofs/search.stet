@@ -4,7 +4,7 @@
 part of search
 
 spec fn is_start(start: Start, words: [Word]) -> Bool {
-  start.indent == 0 or start.indent == layout.indent_at(start.word, words)
+  start.indent is none or start.indent == layout.indent_at(start.word, words)
 }
 
 spec fn is_candidate(line: Break, words: [Word], rules: Rules) -> Bool {
@@ -121,7 +121,7 @@ proof fn skips_unused_slot(search: Search, at: Int, words: [Word], rules: Rules)
   require search.is_settled_before(at, words, rules),
     at < 2 * words.size,
     at % 2 == 1,
-    layout.indent_at(at / 2, words) == 0
+    layout.indent_at(at / 2, words) is none
   claim search.is_settled_before(at + 1, words, rules)
 }
 
