@@ -11,13 +11,14 @@ const key = """
   letters gain in all, and "share" is how much of its allowance each of them uses.
   """
 
-// The line's widening, if its letters have to fill it. A line with a gap is never widened, so it
+// The line's widening, if its letters have to fill it. A line whose gaps take all its spare room
 // says nothing about how tight the writing is.
 fn looseness(row: Row) -> Int? {
   words = row.line.words
-  if row.ending != :flush or words[0].blank_before > 0 { return none }
-  if words.any(written => written.word.gap_after is not none) { return none }
-  row.line.widening()
+  if row.ending != :flush { return none }
+  widening = row.line.widening()
+  has_gap = words[0].blank_before > 0 or words.any(written => written.word.gap_after is not none)
+  if has_gap and widening == 0 { none } else { widening }
 }
 
 fn gap_note(gap: Gap, is_used: fn(Form) -> Bool) -> Text {

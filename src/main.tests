@@ -160,3 +160,79 @@ test "a largest size below the least is a mistake in the rules" with scenarios {
       == bad_input("rules, line 7: the gap's largest size is below its least")
   })
 }
+
+test "a line that's widened beside a gap shows its figures and marks" with scenarios {
+  guide = """
+    Draft for review: 26 letters, 8 words, 4 lines, 1 column, 1 sheet.
+    Tightest: column 1, line 2, widened by 1.00.
+    Loosest: column 1, line 1, widened by 6.00.
+    {key}
+
+    Sheet 1 is number 1 in your list, 200.00 wide. It has 1 column, with 170.00 to spare.
+
+    Column 1
+    line  widen  share  notes                | text
+       1   6.00   100%  \{s} inside, loosest  | aa [6.00] bb
+       2   1.00     7%  tightest             | aaaaa bbbb
+       3   3.00    50%  \{s} inside           | abb [6.00] abc
+       4                \{s} inside           | aaaaa [4.00] bb [2.00]
+
+    """
+  with_tool(() => {
+    ran = run_narrow(4, closed_gap, "aa \{s} bb aaaaa bbbb abb \{s} abc aaaaa \{s} bb")
+    expect ran == CommandResult { exit_code: 0, stdout: guide }
+  })
+}
+
+test "a line whose gaps take its spare room has no figures or marks" with scenarios {
+  guide = """
+    Draft for review: 21 letters, 7 words, 5 lines, 2 columns, 1 sheet.
+    Tightest: column 1, line 4, widened by 2.00.
+    Loosest: column 1, line 4, widened by 2.00.
+    {key}
+
+    Sheet 1 is number 1 in your list, 200.00 wide. It has 2 columns, with 145.00 to spare.
+
+    Column 1
+    line  widen  share  notes       | text
+       1                \{p} indent  | bb [16.00]
+       2                \{s} inside  | [3.00] ab [9.00] bb
+       3                \{p} indent  | bbbbb [10.00]
+       4   2.00    33%  \{s} inside  | [3.00] aa [10.00] c
+
+    Column 2
+    line  widen  share  notes  | text
+       1                       | bbbbbbb [6.00]
+
+    """
+  with_tool(() => {
+    ran = run_narrow(
+      4,
+      "gap p indent 2 to 3\ngap s inside 2 to 10",
+      "bb \{p} ab \{s} bb bbbbb \{p} aa \{s} c bbbbbbb",
+    )
+    expect ran == CommandResult { exit_code: 0, stdout: guide }
+  })
+}
+
+test "widening beside a gap counts toward evenness" with scenarios {
+  guide = """
+    Draft for review: 20 letters, 7 words, 3 lines, 1 column, 1 sheet.
+    Tightest: column 1, line 1, widened by 2.00.
+    Loosest: column 1, line 2, widened by 5.00.
+    {key}
+
+    Sheet 1 is number 1 in your list, 200.00 wide. It has 1 column, with 170.00 to spare.
+
+    Column 1
+    line  widen  share  notes                | text
+       1   2.00    11%  tightest             | aaa bb aaa
+       2   5.00    42%  \{s} inside, loosest  | c [5.00] aa aa
+       3                                     | bbbbbbb [6.00]
+
+    """
+  with_tool(() => {
+    ran = run_narrow(4, "gap s inside 4 to 5", "aaa bb aaa c \{s} aa aa bbbbbbb")
+    expect ran == CommandResult { exit_code: 0, stdout: guide }
+  })
+}
