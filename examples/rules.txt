@@ -41,8 +41,8 @@ unstretched יהוה
 # An open section, a closed one, and the break between books. Nine letters are 30 mm.
 gap פ line-end 30
 gap פ blank-lines 1
-gap ס inside 30
-gap ס indent 30
+gap ס inside 30 to 45
+gap ס indent 30 to 45
 gap book blank-lines 4
 
 # Two customs, which are off here.

@@ -33,8 +33,6 @@ column-lines {LINES}
 space {SPACE}
 gap פ line-end {GAP}
 gap פ blank-lines 1
-gap ס inside {GAP}
-gap ס indent {GAP}
 gap book blank-lines 4
 unstretched {UNSTRETCHED}
 columns-begin-with ו
@@ -45,9 +43,11 @@ columns-per-sheet 3 to 8
 """ + "".join(f"letter {letter} {WIDTH[letter]} to {WIDEST[letter]}\n" for letter in ALPHABET)
 
 
-def run(heads, sheets):
+def run(heads, sheets, largest=None):
+    size = f"{GAP} to {largest}" if largest else GAP
     with open("rules", "w", encoding="utf-8") as file:
-        file.write(RULES + "".join(f"sheet {width}\n" for width in sheets))
+        file.write(RULES + f"gap ס inside {size}\ngap ס indent {size}\n")
+        file.write("".join(f"sheet {width}\n" for width in sheets))
     with open("text", "w", encoding="utf-8") as file:
         for at, word in enumerate(words):
             head = "{head} " if at in heads else ""
@@ -130,6 +130,16 @@ def check_lines(rows):
     assert at == WORDS
 
 
+def check_largest(rows, largest):
+    """A closed gap is any blank with a word after it. Returns how many lines with one are widened."""
+    widened = 0
+    for row in rows:
+        closed = [Decimal(part[1:-1]) for part in row.parts[:-1] if part[0] == "["]
+        assert all(size == largest if row.widened else size <= largest for size in closed), row
+        widened += bool(closed and row.widened)
+    return widened
+
+
 def gap_note(kind, is_inside, next_row):
     if kind == "book":
         return ["{book}", "blank-lines"]
@@ -147,7 +157,7 @@ def check_notes(rows, guide):
         notes.append(["head"] if heads.intersection(places) else [])
         for place in filter(gaps.__contains__, places):
             notes[-1] += gap_note(gaps[place], place < at - 1, rows[index + 1])
-        if words_on(row) == row.parts and at - 1 not in gaps and at < WORDS:
+        if row.widened or (words_on(row) == row.parts and at - 1 not in gaps and at < WORDS):
             full[index] = widening(row)
 
     for index, row in enumerate(rows):
@@ -184,13 +194,15 @@ def check_sheets(guide, sheets):
 
 # The first is too narrow for three columns, and the last could hold more than eight.
 plenty = [529, 530, 720, 2000] * 20
-drafted = run(heads, plenty)
-assert drafted.returncode == 0, drafted.stderr
-print(drafted.stdout[:drafted.stdout.index("Lengths")], end="")
-rows = read_rows(drafted.stdout)
-check_lines(rows)
-check_notes(rows, drafted.stdout)
-check_sheets(drafted.stdout, plenty)
+for largest in None, 45:
+    drafted = run(heads, plenty, largest)
+    assert drafted.returncode == 0, drafted.stderr
+    print(drafted.stdout[:drafted.stdout.index("Lengths")], end="")
+    rows = read_rows(drafted.stdout)
+    check_lines(rows)
+    assert (check_largest(rows, largest or COLUMN) > 0) == (largest is not None)
+    check_notes(rows, drafted.stdout)
+    check_sheets(drafted.stdout, plenty)
 
 crowded = run(heads | {78_420}, plenty)
 assert crowded.returncode == 1 and crowded.stdout == "", crowded.stderr
