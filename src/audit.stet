@@ -9,12 +9,12 @@ import ./rules { Form, Gap, Rules }
 // What's blank between the last word of one line and the next word.
 pub spec data Interval { rest_of_line: Int, whole_lines: Int, indent: Int }
 
-spec fn has_form(interval: Interval, form: Form) -> Bool {
+spec fn has_form(interval: Interval, form: Form, is_widened: Bool) -> Bool {
   match form {
     :inside(_) => false
     :line_end(least) =>
       interval.rest_of_line >= least and interval.whole_lines == 0 and interval.indent == 0
-    :indent(size) => interval.whole_lines == 0 and size.allows(interval.indent)
+    :indent(size) => interval.whole_lines == 0 and size.allows(interval.indent, is_widened)
     :blank_lines(count) => interval.whole_lines == count and interval.indent == 0
   }
 }
@@ -27,18 +27,18 @@ spec fn had_room_for(rest_of_line: Int, form: Form, next: Word) -> Bool {
   }
 }
 
-pub spec fn is_allowed(interval: Interval, gap: Gap?, next: Word) -> Bool {
+pub spec fn is_allowed(interval: Interval, gap: Gap?, next: Word, is_widened: Bool) -> Bool {
   required = gap else return interval == Interval { rest_of_line: 0, whole_lines: 0, indent: 0 }
   at = required.forms.find_where(form => had_room_for(interval.rest_of_line, form, next))
     else return false
-  has_form(interval, required.forms[at])
+  has_form(interval, required.forms[at], is_widened)
 }
 
 pub spec fn is_blank(row: Row) -> Bool { row.line.words.size == 0 }
 
-// Whether the blank before a line's first word is right, given the rows above it. Gaps inside a
-// line are covered by `line.is_well_written`.
-pub spec fn keeps_gap(above: [Row], first: WrittenWord) -> Bool {
+// Whether the blank before a line's first word is right, given the rows above it and whether the
+// line is widened. Gaps inside a line are covered by `line.is_well_written`.
+pub spec fn keeps_gap(above: [Row], first: WrittenWord, is_widened: Bool) -> Bool {
   at = above.find_last_where(row => not is_blank(row))
     else return above.size == 0 and first.blank_before == 0
   before = above[at].line
@@ -49,7 +49,7 @@ pub spec fn keeps_gap(above: [Row], first: WrittenWord) -> Bool {
     indent: first.blank_before,
   }
 
-  is_allowed(interval, last.word.gap_after, first.word)
+  is_allowed(interval, last.word.gap_after, first.word, is_widened)
 }
 
 spec fn may_open_later_column(first: Word, rules: Rules) -> Bool {
@@ -69,7 +69,7 @@ pub spec fn keeps_openings(row: Row, number: Int, rules: Rules) -> Bool {
 pub spec fn keeps_each_row(rows: [Row], rules: Rules) -> Bool {
   every number, row in rows {
     keeps_openings(row, number, rules)
-      and (is_blank(row) or keeps_gap(rows[..number], row.line.words[0]))
+      and (is_blank(row) or keeps_gap(rows[..number], row.line.words[0], row.line.is_widened()))
   }
 }
 

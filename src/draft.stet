@@ -54,7 +54,7 @@ fn add_rows(edit rows: List<Row>, choice: Break, words: [Word], rules: Rules) {
   row = Row { line: written, ending: choice.ending }
   prove every at, each in row.line.words { each.word == words[choice.start.word + at] }
   prove audit.keeps_openings(row, rows.size, rules)
-  prove audit.keeps_gap(rows, row.line.words[0])
+  prove audit.keeps_gap(rows, row.line.words[0], row.line.is_widened())
   proof keeps_one_more(rows, row, rules)
   rows.push(row)
   spec with_words = rows

@@ -1,4 +1,6 @@
 // Fits given words into one line: how wide each blank is, and how far each letter is widened.
+part proofs/line
+
 import ./length { Length }
 import ./passage { Word, allowance_of, width_of }
 import ./rules { GapSize, Rules }
@@ -27,16 +29,16 @@ spec fn measured_word(written: WrittenWord) -> Int {
 }
 
 // An ordinary space is never stretched, and a gap inside a line is one that the tradition allows.
-spec fn is_right_blank(blank: Int, before: Word, rules: Rules) -> Bool {
+spec fn is_right_blank(blank: Int, before: Word, is_widened: Bool, rules: Rules) -> Bool {
   gap = before.gap_after else return blank == rules.space
-  any form in gap.forms { form is :inside(size) and size.allows(blank) }
+  any form in gap.forms { form is :inside(size) and size.allows(blank, is_widened) }
 }
 
 pub spec fn is_well_written(line: Line, rules: Rules) -> Bool {
   measured_width(line) == rules.column.width
     and line.blank_after >= 0
     and every at in 1..line.words.size {
-      is_right_blank(line.words[at].blank_before, line.words[at - 1].word, rules)
+      is_right_blank(line.words[at].blank_before, line.words[at - 1].word, line.is_widened(), rules)
     }
 }
 
@@ -83,6 +85,7 @@ pub spec fn can_write(words: [Word], indent: GapSize?, tail: Length?, rules: Rul
 }
 
 pub spec fn widening_of(line: Line) -> Int { line.words.sum(written => written.widening.sum()) }
+pub spec fn Line.is_widened(self) -> Bool { widening_of(self) > 0 }
 
 // Divides `total` in proportion to the weights, losing nothing to rounding.
 fn share(total: Length, weights: [Int]) -> List<Int> {
@@ -114,18 +117,36 @@ fn share_equally(total: Length, limits: [Int]) -> List<Int> {
   proved require total <= limits.sum()
   claim result.size == limits.size and result.sum() == total
   claim every at, part in result { 0 <= part <= limits[at] }
+  claim if total == limits.sum() { result == limits }
+
+  // A part that could still grow is at most a hundredth behind any other.
+  claim every at, part in result {
+    part == limits[at] or every other in result { other <= part + 1 }
+  }
 
   // Each part rises to this level or to its limit, until there's too little left to go round.
   var level = 0, left = total
   loop {
+    invariant 0 <= level <= total and left == total - filled_to(level, limits)
+
+    proof fills_to_level(level, limits)
     growing = limits.count(limit => limit > level)
     if left == 0 or left < growing { break }
+    proof rising(level, left / growing, limits)
     level += left / growing
     left = total - limits.sum(limit => min(limit, level))
   }
 
   remainders = share(left, limits.map(limit => if limit > level { 1 } else { 0 }))
-  List.filled_by(limits.size, at => min(limits[at], level) + remainders[at])
+  var parts = List<Int>()
+  for at, limit in limits {
+    invariant parts.sum() == filled_to(level, limits[..at]) + remainders[..at].sum()
+    invariant every done, part in parts { part == min(limits[done], level) + remainders[done] }
+
+    parts.push(min(limit, level) + remainders[at])
+  }
+
+  parts
 }
 
 // Every letter that may widen takes the same fraction of its allowance.
@@ -170,7 +191,11 @@ pub fn write(words: [Word], indent: GapSize?, tail: Length?, rules: Rules) -> Li
   }
 
   claim if result is some(line) and line.words.first() is some(first) {
-    if indent is some(size) { size.allows(first.blank_before) } else { first.blank_before == 0 }
+    if indent is some(size) {
+      size.allows(first.blank_before, line.is_widened())
+    } else {
+      first.blank_before == 0
+    }
   }
 
   var blanks = List<Int>(), growths = List<Int>()

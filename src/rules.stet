@@ -12,8 +12,10 @@ pub data Letter { text: Text, width: Width, allowance: Length }
 // How wide a gap's blank may be.
 pub data GapSize { least: Width, largest: Width? = none } where least <= (largest else least)
 
-pub spec fn GapSize.allows(self, blank: Int) -> Bool {
-  blank >= @least and if @largest is some(largest) { blank <= largest }
+// On a line whose letters are widened, a gap has to be one that can't grow any more.
+pub spec fn GapSize.allows(self, blank: Int, is_widened: Bool) -> Bool {
+  largest = @largest else return blank >= @least and not is_widened
+  if is_widened { blank == largest } else { @least <= blank <= largest }
 }
 
 // How much the blank may gain over its least size. With no largest, it's more than any line has.

@@ -17,14 +17,18 @@ spec fn is_ready_for(rows: [Row], start: Start, words: [Word], rules: Rules) -> 
   }
 
   every first: WrittenWord {
-    if begins(first, start, words[start.word]) { audit.keeps_gap(rows, first) }
+    every is_widened: Bool {
+      if begins(first, is_widened, start, words[start.word]) {
+        audit.keeps_gap(rows, first, is_widened)
+      }
+    }
   }
 }
 
-spec fn begins(first: WrittenWord, start: Start, word: Word) -> Bool {
+spec fn begins(first: WrittenWord, is_widened: Bool, start: Start, word: Word) -> Bool {
   first.word == word
     and if start.indent is some(size) {
-      size.allows(first.blank_before)
+      size.allows(first.blank_before, is_widened)
     } else {
       first.blank_before == 0
     }
@@ -32,7 +36,7 @@ spec fn begins(first: WrittenWord, start: Start, word: Word) -> Bool {
 
 proof fn keeps_one_more(rows: [Row], row: Row, rules: Rules) {
   require audit.keeps_each_row(rows, rules), audit.keeps_openings(row, rows.size, rules)
-  require audit.is_blank(row) or audit.keeps_gap(rows, row.line.words[0])
+  require audit.is_blank(row) or audit.keeps_gap(rows, row.line.words[0], row.line.is_widened())
   claim audit.keeps_each_row(rows + [row], rules)
 }
 
