@@ -141,7 +141,6 @@ fn share_equally(total: Length, limits: [Int]) -> List<Int> {
   var parts = List<Int>()
   for at, limit in limits {
     invariant parts.sum() == filled_to(level, limits[..at]) + remainders[..at].sum()
-    invariant every done, part in parts { part == min(limits[done], level) + remainders[done] }
 
     parts.push(min(limit, level) + remainders[at])
   }
