@@ -21,7 +21,7 @@ None.
 - A line's widening is shared among its letters in proportion to their allowances.
 - "Tightest" and "loosest" go by millimeters of widening, among the full lines that have no gap or are widened. A line with a gap that needs no widening has no figures or marks. Each column marks its own, with all ties, unless they're all alike. The summary gives the whole draft's.
 - Blank lines may end a column but never open one, where they'd look like margin. A head may be indented by a gap before it.
-- A gap's largest size may equal its least. One that's below it, or on `line-end` or `blank-lines`, is a mistake in the file.
+- A gap's largest size may equal its least. One that's below it, or on `line-end` or `blank-lines`, is a mistake in the rules file.
 - A gap at the very start or end of the text, or two in a row, is a mistake in the file.
 - A refusal names one requirement: the first that fails, in the order of lines and gaps, each head, the opening letter, the ending and the parchment. Others may fail once it's mended.
 - Until a head's turn comes, a gap before it may be written either inside the line or as it would be before a head. So a gap or line is only named if it fails both ways, and if only `inside` works, the head is named.

@@ -76,12 +76,17 @@ The rest are optional.
 | `gap ס inside 30` | At least 30 mm is left between two words of one line. |
 | `gap פ line-end 30` | At least 30 mm is left at the line's end, and the next line starts flush. |
 | `gap ס indent 30` | The line ends there, and at least 30 mm is left at the start of the next. |
+| `gap ס inside 30 to 45`, `gap ס indent 30 to 45` | The same, but that blank is at most 45 mm. Without `to`, it has no largest size. |
 | `gap book blank-lines 4` | The line ends there, and 4 whole lines are left blank. |
 
 You choose the gaps' names. To give a gap several forms, list them in the order `inside`,
 `line-end`, and then `indent` or `blank-lines`. A later form is a fallback, which is used only where
 the line has no room for the earlier ones. Directly before a `{head}`, `inside` never has room. The
-layout has as few fallbacks as possible, and then the least sum of the squares of its lines' widening.
+layout has as few fallbacks as possible, and then the least sum of the squares of its lines'
+widening.
+
+On a line that has to reach the edge, the gaps share the spare room, and its letters are widened
+only once every gap on it is at its largest.
 
 ## What's proved, and what's tested
 These are proved, for any two files that are accepted:
@@ -94,8 +99,9 @@ These are proved, for any two files that are accepted:
 - No line runs past the column, and its letters and blanks add up to exactly the column's width.
   Ordinary spaces keep their width, and a line is only short or indented at a gap, or short at the
   end of the text.
-- Every gap has a form that you allow, at no less than its size, and a fallback is only used where
-  the line has no room for the earlier forms.
+- Every gap has a form that you allow, and is no smaller or larger than you allow. A fallback is only
+  used where the line has no room for the earlier forms, as `inside` never has before a head.
+- No letter is widened on a line while an `inside` gap or an indent on it could still grow.
 - Every head opens a column, no column opens with a blank line, and the customs that you ask for are
   kept.
 - Every column is on a sheet that's wide enough, with a number of columns that you allow, and no
@@ -121,7 +127,7 @@ These are only tested:
   every layout of short texts, and so are the layouts themselves.
 - That a good file is accepted, that a misspelled setting is refused and not skipped, and what's said
   about a bad file.
-- That a line's widening is shared in proportion to the allowances, and that sheets are taken in
-  your order.
+- That a line's widening is shared in proportion to the allowances, that its gaps share their room
+  equally or stay at their least size if it ends short, and that sheets are taken in your order.
 - Printing the guide. One test measures the printed guide for 80,000 words from scratch, along with
   its figures, its tightest and loosest lines and its sheets.
