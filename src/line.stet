@@ -161,6 +161,7 @@ fn widen(word: Word, blank_before: Int, extra: Length) -> WrittenWord {
 // The sizes that the blank after this word may have. It's none if the next word can't share its
 // line.
 fn size_after(word: Word, rules: Rules) -> GapSize? {
+  claim if result is some(size) { is_right_blank(size.least, word, false, rules) }
   claim (result?.least else 0) == least_blank(word, rules)
   claim (result?.growth() else 0) == growth_after(word)
 
