@@ -6,27 +6,34 @@ None.
 ## Rules that must always hold
 1. Every letter of my text is in the draft exactly once and in its order, and no word is split.
 2. Only the letters that I permit are widened, and never past my limits.
-3. No line runs past the column, and a line falls short of it only at a section gap or at the end of the text.
+3. No line runs past its column, and a line falls short of it only at a section gap or at the end of the text.
 4. Every section gap has a form and size that my tradition allows, and every word that must head a column does.
 5. If that can't be done, I'm told which requirement can't be met, and I get no draft.
 6. The columns fit on the sheets that I have, and no sheet is used twice.
-7. I'm never refused when a layout exists, and no layout is better than the one I get.
+7. I'm never refused when a layout exists with my widths, and none is better than the one I get. So unless I say `narrow-freely`, no column is narrowed if I could do without.
 8. No gap is smaller or larger than I allow, and no letter is widened on a line while a gap on it could still grow.
+9. Every column has one width, which I listed, and no two neighbors differ by more than my step. Every other rule holds in a narrowed column too.
 
 ## Other rules
-- Every column has the one width. Spaces between words never stretch, and no tradition's gaps are built in.
+- Spaces between words never stretch, and no tradition's gaps are built in.
+- Every line has its column's width, including blank lines and the last column's. Filling a line and room for a gap's form go by that width. Letters, spaces and gap sizes don't shrink with it.
+- The order in which the narrow widths are listed makes no difference, even between layouts that are equally good.
 - On a line that has to reach the edge, the gaps share the spare room equally. One that reaches its largest size stops there, and the others go on. The letters take what's left once they've all stopped, and if they can't, the line can't be written.
 - On a line that ends at a gap or ends the text, nothing is widened, and earlier gaps stay at their least size.
 - Whether a line has room for a form is judged with no letter widened, and that gap and any earlier one at their least sizes. So a largest size never lets a fallback in. A fallback is never used just to make room for the next gap, or to keep a custom.
 - A line's widening is shared among its letters in proportion to their allowances.
-- "Tightest" and "loosest" go by millimeters of widening, among the full lines that have no gap or are widened. A line with a gap that needs no widening has no figures or marks. Each column marks its own, with all ties, unless they're all alike. The summary gives the whole draft's.
+- "Tightest" and "loosest" go by millimeters of the letters' widening alone, among the full lines that have no gap or are widened. A line with a gap that needs no widening has no figures or marks. Each column marks its own, with all ties, unless they're all alike. The summary gives the whole draft's.
 - Blank lines may end a column but never open one, where they'd look like margin. A head may be indented by a gap before it.
 - A gap's largest size may equal its least. One that's below it, or on `line-end` or `blank-lines`, is a mistake in the rules file.
 - A gap at the very start or end of the text, or two in a row, is a mistake in the file.
-- A refusal names one requirement: the first that fails, in the order of lines and gaps, each head, the opening letter, the ending and the parchment. Others may fail once it's mended.
+- A refusal names one requirement: the first that fails, in the order of lines and gaps, each head, the opening letter, the ending, `width-step` and the parchment. Others may fail once it's mended.
+- Everything before `width-step` is judged with all the widths allowed and no limit on the step. A word is too wide only if it's wider than the usual column. The parchment's "shortest layout" may use any of the widths, within the step.
 - Until a head's turn comes, a gap before it may be written either inside the line or as it would be before a head. So a gap or line is only named if it fails both ways, and if only `inside` works, the head is named.
-- Lines and gaps are judged at the first word that can't be written. The last gap before it is named if it has no room, or if some other form or size of that gap would let the whole section after it be written. Otherwise the line is named.
-- A less even layout is chosen if the most even one needs more parchment than there is. Of two that are equally good, the shorter is chosen.
+- Lines and gaps are judged at the first word that can't be written. The last gap before it is named if it has no room, or if some other form or size of that gap would let the whole section after it be written. For that, the section is tried alone from the top of a column. Otherwise the line is named.
+- A gap that can end its line isn't said to have no room just because the next word is too wide for a narrowed column. Its section decides whether the gap or the line is named.
+- The best layout has the fewest narrowed columns (unless `narrow-freely`), then the fewest fallbacks, then the least unevenness, and then the fewest lines. Each line with words adds to the unevenness the squares of its widening and of how much narrower than usual its column is.
+- A worse layout is chosen if the best one needs more parchment than there is, even if that narrows a column.
+- A sheet holds as many columns as it would at the usual width, however narrow they are. Its "to spare" goes by their real widths.
 - A sheet that's too narrow for the fewest columns is passed over, but may be the last sheet once the others run out. Every sheet is taken to be tall enough.
 - A comment stops at any kind of line ending, including a lone CR and Unicode's line and paragraph separators.
 - A letter with a mark on it, such as a dotted letter, is measured as a letter of its own. `#` and `{` can't be letters, even with a mark. Invisible direction marks and byte-order marks aren't letters, and are ignored in both files.
