@@ -45,7 +45,17 @@ pub fn Form.word(self) -> Str {
 pub data Gap { name: Text, forms: List<Form> }
   where every at in 1..forms.size { forms[at] is not :inside(_) }
 
-pub data Column { width: Width, lines: Count }
+// A column has the usual `width`, or one of the narrow ones, which go from widest to narrowest.
+pub data Column {
+  width: Width,
+  lines: Count,
+  narrow_widths: List<Width> = [],
+  width_step: Length? = none,    // the most that two neighbors may differ by
+  narrows_freely: Bool = false,  // for better writing, and not only from need
+}
+  where every at, narrow in narrow_widths {
+    narrow < width and every wider in narrow_widths[..at] { narrow < wider }
+  }
 
 pub data Parchment {
   sheets: List<Width>,

@@ -7,19 +7,22 @@ import ./rules { Column, Count, Form, Gap, GapSize, Letter, Parchment, Rules, Wi
 import ./source { Mistake }
 import ./stated
 
-table Setting    | word: Str            | usage: Str          | may_repeat: Bool {
-  column_width   | "column-width"       | "MM"                | false
-  column_lines   | "column-lines"       | "COUNT"             | false
-  space          | "space"              | "MM"                | false
-  letter         | "letter"             | "LETTER MM [to MM]" | true
-  unstretched    | "unstretched"        | "WORD"              | true
+table Setting    | word: Str            | usage: Str                 | may_repeat: Bool {
+  column_width   | "column-width"       | "MM"                       | false
+  column_lines   | "column-lines"       | "COUNT"                    | false
+  narrow_widths  | "narrow-widths"      | "one to six widths, in MM" | false
+  width_step     | "width-step"         | "MM"                       | false
+  narrow_freely  | "narrow-freely"      | "nothing"                  | false
+  space          | "space"              | "MM"                       | false
+  letter         | "letter"             | "LETTER MM [to MM]"        | true
+  unstretched    | "unstretched"        | "WORD"                     | true
   gap            | "gap"                | "NAME inside|indent MM [to MM], NAME line-end MM, or NAME blank-lines COUNT" | true
-  opening_letter | "columns-begin-with" | "LETTER"            | false
-  ending         | "end-on-last-line"   | "nothing"           | false
-  sheet          | "sheet"              | "MM [x COUNT]"      | true
-  margin         | "margin"             | "MM"                | false
-  gutter         | "gutter"             | "MM"                | false
-  sheet_columns  | "columns-per-sheet"  | "COUNT to COUNT"    | false
+  opening_letter | "columns-begin-with" | "LETTER"                   | false
+  ending         | "end-on-last-line"   | "nothing"                  | false
+  sheet          | "sheet"              | "MM [x COUNT]"             | true
+  margin         | "margin"             | "MM"                       | false
+  gutter         | "gutter"             | "MM"                       | false
+  sheet_columns  | "columns-per-sheet"  | "COUNT to COUNT"           | false
 }
 
 // What's wrong with the line that's being read.
@@ -30,6 +33,8 @@ type Reader {
   seen: List<Setting> = [],
   column_width: Width? = none,
   column_lines: Count? = none,
+  narrow_widths: List<Width> = [],
+  width_step: Length? = none,
   space: Width? = none,
   letters: Map<Text, Letter> = Map(),
   unstretched: List<Text> = [],
@@ -49,6 +54,25 @@ fn read_length(text: Str) -> Length {
 
 fn read_width(text: Str) -> Width {
   Width.of(read_length(text)) else fail Problem { message: "this width can't be 0" }
+}
+
+// Returns the widths from widest to narrowest, so that their order in the file never breaks a tie.
+fn read_narrow_widths(texts: [Text]) -> List<Width> {
+  claim if succeeds { stated.are_widths(texts, result) }
+
+  var widths = List<Width>()
+  for at, text in texts {
+    invariant stated.are_widths(texts[..at], widths)
+
+    width = read_width(text)
+    if widths.has(width) {
+      fail Problem { message: "the width {text} is already listed" }
+    }
+
+    widths.push(width)
+  }
+
+  widths.sorted().reversed()
 }
 
 fn read_size(least: Str, largest: Str? = none) -> GapSize {
@@ -123,6 +147,8 @@ fn Reader.read_line(edit self, line: source.Line, earlier: ProofOnly<List<source
   match (setting, words[1..]) {
     (:column_width, [width]) => @column_width = read_width(width)
     (:column_lines, [count]) => @column_lines = read_count(count)
+    (:narrow_widths, widths) if 1 <= widths.size <= 6 => @narrow_widths = read_narrow_widths(widths)
+    (:width_step, [step]) => @width_step = read_length(step)
     (:space, [width]) => @space = read_width(width)
     (:letter, [text, width]) => @add_letter(text, read_width(width), read_width(width))
     (:letter, [text, width, "to", widest]) =>
@@ -137,7 +163,7 @@ fn Reader.read_line(edit self, line: source.Line, earlier: ProofOnly<List<source
       @add_form(name, :indent(read_size(least, largest)))
     (:gap, [name, "blank-lines", count]) => @add_form(name, :blank_lines(read_count(count)))
     (:opening_letter, [text]) => @opening_letter = text
-    (:ending, []) => {}
+    (:ending | :narrow_freely, []) => {}
     (:sheet, [width]) => @sheets.push(read_width(width))
     (:sheet, [width, "x", count]) => @sheets.grow_by(read_count(count), read_width(width))
     (:margin, [width]) => @margin = read_length(width)
@@ -162,9 +188,20 @@ fn Reader.check_measured(self, setting: Setting, text: Str) {
 }
 
 fn Reader.finish(self) -> Rules {
+  width = @column_width else fail missing(:column_width)
+  if @narrow_widths.first() is some(widest) and widest >= width {
+    fail Mistake {
+      line: none,
+      message: "narrow-widths has {length.show(widest)}, which isn't below column-width",
+    }
+  }
+
   column = Column {
-    width: @column_width else fail missing(:column_width),
+    width,
     lines: @column_lines else fail missing(:column_lines),
+    narrow_widths: @narrow_widths,
+    width_step: @width_step,
+    narrows_freely: @seen.has(:narrow_freely),
   }
 
   if @sheets.is_empty() { fail missing(:sheet) }

@@ -11,6 +11,7 @@ const required = """
 test "reads every setting" {
   file = """
     # A comment
+    narrow-widths 110 117.5 115
     {required}
     sheet 500.5
     letter ו 1.25
@@ -22,9 +23,17 @@ test "reads every setting" {
     gap ס indent 28
     columns-begin-with ו
     end-on-last-line
+    width-step 2.5
+    narrow-freely
     """
   expect read(file) == Rules {
-    column: Column { width: 12_000, lines: 42 },
+    column: Column {
+      width: 12_000,
+      lines: 42,
+      narrow_widths: [11_750, 11_500, 11_000],
+      width_step: 250,
+      narrows_freely: true,
+    },
     space: 150,
     letters: Map.of_pairs([
       ("ו", Letter { text: "ו", width: 125, allowance: 0 }),
@@ -58,6 +67,10 @@ test "reads every setting" {
 
 test "no custom applies unless it's asked for" {
   expect read(required).opening_letter is none and not read(required).must_end_on_last_line
+}
+
+test "no column may be narrowed unless it's asked for" {
+  expect read(required).column == Column { width: 12_000, lines: 42 }
 }
 
 fn complaint(file: Str) -> Text {
@@ -97,6 +110,31 @@ test "only a gap that's inside a line or an indent has a largest size" {
     == "1: gap takes NAME inside|indent MM [to MM], NAME line-end MM, or NAME blank-lines COUNT"
 }
 
+test "there are one to six narrow widths, above 0, below the usual one and unlike each other" {
+  expect complaint("{required}\nnarrow-widths {each("119.99", "0.01", "1 2 3 4 5 6")}")
+    == "accepted"
+  expect complaint("narrow-widths {each("", "1 2 3 4 5 6 7")}")
+    == "1: narrow-widths takes one to six widths, in MM"
+  expect complaint("narrow-widths 5 0") == "1: this width can't be 0"
+  expect complaint("narrow-widths 5 6 5.0") == "1: the width 5.0 is already listed"
+  expect complaint("narrow-widths 110 120\n{required}")
+    == "narrow-widths has 120.00, which isn't below column-width"
+  expect complaint("{required}\nnarrow-widths 110 121 115")
+    == "narrow-widths has 121.00, which isn't below column-width"
+}
+
+test "the step may be 0, and neither it nor narrow-freely needs any narrow widths" {
+  expect read("{required}\nwidth-step 0").column.width_step == 0
+  expect read("{required}\nnarrow-freely").column.narrows_freely
+  expect complaint("width-step") == "1: width-step takes MM"
+  expect complaint("narrow-freely 1") == "1: narrow-freely takes nothing"
+}
+
+test "each setting for narrowing may be given once" {
+  line = each("narrow-widths 5", "width-step 5", "narrow-freely")
+  expect complaint("{line}\n{line}") == "2: {line.cut(' ').0} is already set"
+}
+
 test "a gap's forms go from the most demanding to the least" {
   forms = ["inside", "line-end", "indent", "blank-lines"]
   first = each(0..4)
@@ -124,7 +162,7 @@ test "a rule can only name measured letters" {
 }
 
 test "a damaged file is read or refused, and never crashes" (position: u16, new_byte: u8) {
-  var file = copy "{required}\nletter a 1 to 2\ngap s inside 3".bytes
+  var file = copy "{required}\nletter a 1 to 2\ngap s inside 3\nnarrow-widths 110 112".bytes
   file[Int(position) % file.size] = new_byte
   _ = complaint(file.utf8_lossy())
 }

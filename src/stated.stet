@@ -1,5 +1,5 @@
 // What a rules file says, as README.md's tables describe it. Only claims use this.
-import ./length
+import ./length { Length }
 import ./rules { Form, Gap, GapSize, Letter, Rules, Width }
 import ./source { Line }
 
@@ -10,6 +10,26 @@ pub spec fn given(lines: [Line], setting: Str) -> [Line] {
 
 pub spec fn is_length(given: [Line], value: Int) -> Bool {
   given is [line] and line.words is [_, text] and length.read(text) is some(read) and read == value
+}
+
+pub spec fn is_optional_length(given: [Line], value: Length?) -> Bool {
+  if value is some(read) { is_length(given, read) } else { given.size == 0 }
+}
+
+// The widths are just those in the texts, in any order.
+pub spec fn are_widths(texts: [Text], widths: [Width]) -> Bool {
+  texts.size == widths.size
+    and (every text in texts {
+      any width in widths { length.read(text) == width }
+    })
+    and (every width in widths {
+      any text in texts { length.read(text) == width }
+    })
+}
+
+pub spec fn are_narrow_widths(given: [Line], widths: [Width]) -> Bool {
+  if widths.size == 0 { return given.size == 0 }
+  given is [line] and line.words.size > 0 and are_widths(line.words[1..], widths)
 }
 
 pub spec fn is_count(given: [Line], value: Int) -> Bool {
@@ -101,6 +121,9 @@ pub spec fn is_stated_by(rules: Rules, lines: [Line]) -> Bool {
   parchment = rules.parchment
   is_length(given(lines, "column-width"), rules.column.width)
     and is_count(given(lines, "column-lines"), rules.column.lines)
+    and are_narrow_widths(given(lines, "narrow-widths"), rules.column.narrow_widths)
+    and is_optional_length(given(lines, "width-step"), rules.column.width_step)
+    and (given(lines, "narrow-freely").size > 0) == rules.column.narrows_freely
     and is_length(given(lines, "space"), rules.space)
     and are_letters(given(lines, "letter"), rules.letters)
     and are_names(given(lines, "unstretched"), rules.unstretched)

@@ -11,6 +11,8 @@ spec fn Reader.has_read(self, lines: [source.Line]) -> Bool {
     and (if @column_lines is some(count) {
       stated.is_count(stated.given(lines, "column-lines"), count)
     })
+    and stated.are_narrow_widths(stated.given(lines, "narrow-widths"), @narrow_widths)
+    and stated.is_optional_length(stated.given(lines, "width-step"), @width_step)
     and (if @space is some(width) { stated.is_length(stated.given(lines, "space"), width) })
     and stated.are_letters(stated.given(lines, "letter"), @letters)
     and stated.are_names(stated.given(lines, "unstretched"), @unstretched)
