@@ -11,8 +11,8 @@ fn rows_of(picture: Str, rules: Rules) -> List<Row> {
     // The extra word lets a line end with a gap's marker.
     words = words_of(text.trim_chars(">").trim_chars("-") + " a", rules)
     indent = Width.of(100 * text.count(">")).map(least => GapSize { least })
-    written = line.write(words[..words.size - 1], indent, 0, rules) else panic("the line fits")
-    rows.push(Row { line: written, ending: :flush })
+    written = line.write(words[..words.size - 1], indent, 0, 500, rules) else panic("the line fits")
+    rows.push(Row { line: written, width: 500, ending: :flush })
   }
 
   rows

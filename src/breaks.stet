@@ -5,7 +5,7 @@ import ./layout
 import ./length { Length }
 import ./line
 import ./passage { Word, allowance_of, width_of }
-import ./rules { Form, Gap, GapSize, Rules }
+import ./rules { Form, Gap, GapSize, Rules, Width }
 
 // A line starts at a word, after a gap if it has an `indent`.
 pub data Start { word: Size, indent: GapSize? = none }
@@ -16,7 +16,8 @@ pub type Ending =
   | last       // at the end of the text
 
 // Less is better, and fewer fallback forms come before evenness. Squaring each line's widening
-// makes two slightly loose lines cheaper than one very loose one.
+// makes two slightly loose lines cheaper than one very loose one. What a line lacks of the usual
+// width is squared and added too.
 pub data Cost { fallbacks: Int = 0, unevenness: i128 = 0 }
 
 pub Cost is Ordered
@@ -25,8 +26,9 @@ pub fn Cost.plus(self, other: Cost) -> Cost {
   Cost { fallbacks: @fallbacks + other.fallbacks, unevenness: @unevenness + other.unevenness }
 }
 
-// A line that holds the words from `start` up to, but not including, `end`.
-pub data Break { start: Start, end: Size, ending: Ending, cost: Cost }
+// A line that holds the words from `start` up to, but not including, `end`. Its `width` is that of
+// its column.
+pub data Break { start: Start, width: Width, end: Size, ending: Ending, cost: Cost }
 
 pub fn Break.next_start(self) -> Start {
   Start { word: @end, indent: if @ending is :gap(:indent(size)) { size } else { none } }
@@ -65,42 +67,49 @@ fn form_for(gap: Gap, spare: Int, next: Word) -> Form? {
   })
 }
 
-// No line is missing that begins at `start` and ends by `end`.
+// No line is missing that has this start and width, and ends by `end`.
 pub spec fn has_every_line(
   found: [Break],
   start: Start,
+  width: Width,
   end: Int,
   words: [Word],
   rules: Rules,
 ) -> Bool {
   every choice: Break {
-    if choice.start == start and choice.end <= end and layout.is_line(choice, words, rules) {
+    if choice.start == start
+        and choice.width == width
+        and choice.end <= end
+        and layout.is_line(choice, words, rules) {
       found.has(choice)
     }
   }
 }
 
-// Lists every line that can be written from `start`. None of them runs on past a column's head.
-pub fn lines_from(start: Start, words: [Word], rules: Rules) -> List<Break> {
+// Lists every line of this width that can be written from `start`. None of them runs on past a
+// column's head.
+pub fn lines_from(start: Start, width: Width, words: [Word], rules: Rules) -> List<Break> {
   claim every choice in result {
-    choice.start == start and layout.is_line(choice, words, rules)
+    choice.start == start and choice.width == width and layout.is_line(choice, words, rules)
   }
 
-  claim has_every_line(result, start, words.size, words, rules)
+  claim has_every_line(result, start, width, words.size, words, rules)
 
-  var found = List<Break>(), spare = rules.column.width - (start.indent?.least else 0)
+  narrowing: i128 = rules.column.width - width
+  least = Cost { unevenness: narrowing * narrowing }
+  var found = List<Break>(), spare = width - (start.indent?.least else 0)
   var allowance = 0, gap_growth: Int = start.indent?.growth() else 0
   for at in start.word..words.size {
     invariant every choice in found {
-      choice.start == start and layout.is_line(choice, words, rules)
+      choice.start == start and choice.width == width and layout.is_line(choice, words, rules)
     }
 
-    invariant has_every_line(found, start, at, words, rules)
+    invariant has_every_line(found, start, width, at, words, rules)
     invariant if start.word <= at <= words.size {
-      is_running(start, at, spare, allowance, gap_growth, words, rules)
+      is_running(start, width, at, spare, allowance, gap_growth, words, rules)
     }
 
-    proof longer_lines_need_room(start, at, words, rules)
+    proof longer_lines_need_room(start, width, at, words, rules)
     word = words[at]
     spare -= word.width()
     allowance += word.allowance()
@@ -108,18 +117,19 @@ pub fn lines_from(start: Start, words: [Word], rules: Rules) -> List<Break> {
 
     end = at + 1
     if end == words.size {
-      found.push(Break { start, end, ending: :last, cost: Cost {} })
+      found.push(Break { start, width, end, ending: :last, cost: least })
     } else if word.gap_after is some(gap) {
       next = words[end]
       form = form_for(gap, spare, next) else break
       :inside(size) = form else {
-        cost = Cost { fallbacks: if form == gap.forms[0] { 0 } else { 1 } }
-        found.push(Break { start, end, ending: :gap(form), cost })
+        cost = Cost { ..least, fallbacks: if form == gap.forms[0] { 0 } else { 1 } }
+        found.push(Break { start, width, end, ending: :gap(form), cost })
         break
       }
 
       if next.is_waived_head and form_for(gap, spare, next.as_head()) is some(fallback) {
-        found.push(Break { start, end, ending: :gap(fallback), cost: Cost { fallbacks: 1 } })
+        cost = Cost { ..least, fallbacks: 1 }
+        found.push(Break { start, width, end, ending: :gap(fallback), cost })
       }
 
       gap_growth += size.growth()
@@ -127,12 +137,8 @@ pub fn lines_from(start: Start, words: [Word], rules: Rules) -> List<Break> {
     } else {
       widening: i128 = max(spare - gap_growth, 0)
       if widening <= allowance {
-        found.push(Break {
-          start,
-          end,
-          ending: :flush,
-          cost: Cost { unevenness: widening * widening },
-        })
+        cost = Cost { ..least, unevenness: least.unevenness + widening * widening }
+        found.push(Break { start, width, end, ending: :flush, cost })
       }
 
       spare -= rules.space

@@ -9,9 +9,14 @@ const gaps = """
 
 const two_or_more = GapSize { least: 200 }
 
-fn choices(text: Str, width: Int, indent: GapSize? = none) -> List<(Int, Ending, Cost)> {
-  rules = small_rules(width, 5, gaps)
-  lines_from(Start { word: 0, indent }, words_of(text, rules), rules)
+fn choices(
+  text: Str,
+  width: Int,
+  indent: GapSize? = none,
+  narrowed_by: Int = 0,
+) -> List<(Int, Ending, Cost)> {
+  rules = small_rules(width + narrowed_by, 5, gaps)
+  lines_from(Start { word: 0, indent }, 100 * width, words_of(text, rules), rules)
     .map(each => (Int(each.end), each.ending, each.cost))
 }
 
@@ -38,6 +43,17 @@ test "a gap inside a line makes up its width for free" {
   expect choices("a aaaa", 7, indent: two_or_more) == [(1, :flush, Cost {})]
 }
 
+test "a narrowed line, full or not, also costs the square of what it lacks" {
+  expect choices("W a aaaa", 4, narrowed_by: 2)
+    == [(1, :flush, Cost { unevenness: 130_000 }), (2, :flush, Cost { unevenness: 50_000 })]
+  expect choices("aa", 4, narrowed_by: 2) == [(1, :last, Cost { unevenness: 40_000 })]
+}
+
+test "room for a gap goes by the narrowed width" {
+  expect choices("aa \{p} b", 4, narrowed_by: 1)
+    == [(1, :gap(:blank_lines(2)), Cost { fallbacks: 1, unevenness: 10_000 })]
+}
+
 table Piece | text: Str {
   rigid     | "ab"
   narrow    | "w"
@@ -52,13 +68,20 @@ test "every line that's offered can be written, with the widening that it was co
   pieces: List<Piece>,
   width: ColumnWidth,
   is_indented: Bool,
+  is_narrowed: Bool,
 ) {
-  rules = small_rules(width, 5, gaps)
+  rules = small_rules(width + Int(is_narrowed), 5, gaps)
   words = words_of(pieces.map(piece => piece.text).join(" ") + " a", rules)
   start = Start { word: 0, indent: if is_indented { two_or_more } else { none } }
-  for choice in lines_from(start, words, rules) {
-    written = line.write(words[..choice.end], start.indent, choice.ending.tail(), rules)
-      else panic("it was offered")
-    expect written.widening() * written.widening() == choice.cost.unevenness
+  for choice in lines_from(start, 100 * width, words, rules) {
+    written = line.write(
+      words[..choice.end],
+      start.indent,
+      choice.ending.tail(),
+      choice.width,
+      rules,
+    ) else panic("it was offered")
+    expect written.widening() * written.widening() + 10_000 * Int(is_narrowed)
+      == choice.cost.unevenness
   }
 }

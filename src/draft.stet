@@ -6,12 +6,12 @@ import ./breaks { Break, Ending, Start }
 import ./layout
 import ./line { Line, WrittenWord }
 import ./passage { Word }
-import ./rules { Rules }
+import ./rules { Rules, Width }
 import ./search
 import ./sheets { Sheet }
 
 // A ruled line of the scroll. One that's left blank for a gap has no words.
-pub data Row { line: Line, ending: Ending }
+pub data Row { line: Line, width: Width, ending: Ending }
 
 // The rows fill one column after another, and the columns one sheet after another.
 pub data Draft { rows: List<Row>, sheets: List<Sheet> }
@@ -25,11 +25,15 @@ spec fn fallbacks_on(row: Row) -> Int {
   layout.fallbacks(row.ending, last.word)
 }
 
-spec fn unevenness_of(row: Row) -> Int { line.widening_of(row.line) * line.widening_of(row.line) }
+spec fn unevenness_of(row: Row, rules: Rules) -> Int {
+  if audit.is_blank(row) { return 0 }
+  narrowing = rules.column.width - row.width
+  line.widening_of(row.line) * line.widening_of(row.line) + narrowing * narrowing
+}
 
 // The same as `layout.rank`, but going by how far the letters were really widened.
-spec fn rank(rows: [Row]) -> (Int, Int, Int) {
-  (rows.sum(row => fallbacks_on(row)), rows.sum(row => unevenness_of(row)), rows.size)
+spec fn rank(rows: [Row], rules: Rules) -> (Int, Int, Int) {
+  (rows.sum(row => fallbacks_on(row)), rows.sum(row => unevenness_of(row, rules)), rows.size)
 }
 
 spec fn waives_no_head(words: [Word]) -> Bool {
@@ -45,13 +49,13 @@ fn add_rows(edit rows: List<Row>, choice: Break, words: [Word], rules: Rules) {
   proved require layout.stays_in_column(choice, rows.size, rules.column.lines)
   claim is_ready_for(rows, choice.next_start(), words, rules)
   claim rows.size == old rows.size + layout.height(choice)
-  claim rank(rows).0 == rank(old rows).0 + choice.cost.fallbacks
-  claim rank(rows).1 == rank(old rows).1 + choice.cost.unevenness
+  claim rank(rows, rules).0 == rank(old rows, rules).0 + choice.cost.fallbacks
+  claim rank(rows, rules).1 == rank(old rows, rules).1 + choice.cost.unevenness
 
   held = words[choice.start.word..choice.end]
-  written = line.write(held, choice.start.indent, choice.ending.tail(), rules)
+  written = line.write(held, choice.start.indent, choice.ending.tail(), choice.width, rules)
     else panic("the search only chooses lines that can be written")
-  row = Row { line: written, ending: choice.ending }
+  row = Row { line: written, width: choice.width, ending: choice.ending }
   prove every at, each in row.line.words { each.word == words[choice.start.word + at] }
   prove audit.keeps_openings(row, rows.size, rules)
   prove audit.keeps_gap(rows, row.line.words[0], row.line.is_widened())
@@ -59,11 +63,12 @@ fn add_rows(edit rows: List<Row>, choice: Break, words: [Word], rules: Rules) {
   rows.push(row)
   spec with_words = rows
 
-  blank = Row { line: Line { words: [], blank_after: rules.column.width }, ending: choice.ending }
+  blank = Row { ..row, line: Line { words: [], blank_after: choice.width } }
   for done in 0..choice.blank_lines() {
     invariant rows.size == with_words.size + done and rows[..with_words.size] == with_words
     invariant every at in with_words.size..rows.size { audit.is_blank(rows[at]) }
-    invariant rank(rows).0 == rank(with_words).0 and rank(rows).1 == rank(with_words).1
+    invariant rank(rows, rules).0 == rank(with_words, rules).0
+      and rank(rows, rules).1 == rank(with_words, rules).1
     invariant is_right_so_far(rows, words[..choice.end], rules)
 
     prove rows.size % rules.column.lines == old rows.size % rules.column.lines + 1 + done
@@ -77,14 +82,15 @@ fn add_rows(edit rows: List<Row>, choice: Break, words: [Word], rules: Rules) {
 fn write_rows(plan: [Break], words: [Word], rules: Rules) -> List<Row> {
   proved require waives_no_head(words) and layout.is_layout(plan, words, rules)
   claim words_in(result) == words
-  claim every row in result { line.is_well_written(row.line, rules) }
+  claim every row in result { line.is_well_written(row.line, row.width, rules) }
   claim audit.keeps_traditions(result, rules)
-  claim rank(result) == layout.rank(plan)
+  claim rank(result, rules) == layout.rank(plan)
 
   var rows = List<Row>()
   spec var start = Start { word: 0 }
   for at, choice in plan {
-    invariant is_ready_for(rows, start, words, rules) and rank(rows) == layout.rank(plan[..at])
+    invariant is_ready_for(rows, start, words, rules)
+      and rank(rows, rules) == layout.rank(plan[..at])
     invariant layout.finishes(plan[at..], start, rows.size, words, rules)
 
     add_rows(edit rows, choice, words, rules)
@@ -103,7 +109,7 @@ pub fn make(words: [Word], rules: Rules) -> Draft {
   proved require waives_no_head(words)
   claim if succeeds { words_in(result.rows) == words }
   claim if succeeds {
-    every row in result.rows { line.is_well_written(row.line, rules) }
+    every row in result.rows { line.is_well_written(row.line, row.width, rules) }
   }
 
   claim if succeeds { audit.keeps_traditions(result.rows, rules) }
@@ -115,7 +121,7 @@ pub fn make(words: [Word], rules: Rules) -> Draft {
   claim every other: List<Break> {
     every used: List<Sheet> {
       if is_on_sheets(other, used, words, rules) {
-        succeeds and rank(result.rows) <= layout.rank(other)
+        succeeds and rank(result.rows, rules) <= layout.rank(other)
       }
     }
   }

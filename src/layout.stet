@@ -69,14 +69,15 @@ pub spec fn is_line(choice: Break, words: [Word], rules: Rules) -> Bool {
   if not (choice.start.word < choice.end <= words.size) { return false }
   held = words[choice.start.word..choice.end]
   indent = choice.start.indent
-  widening = line.widening_needed(held, indent, choice.ending.tail(), rules)
-  spare = line.spare_room(held, indent, rules)
-  line.can_write(held, indent, choice.ending.tail(), rules)
+  widening = line.widening_needed(held, indent, choice.ending.tail(), choice.width, rules)
+  spare = line.spare_room(held, indent, choice.width, rules)
+  narrowing = rules.column.width - choice.width
+  line.can_write(held, indent, choice.ending.tail(), choice.width, rules)
     and (every at in choice.start.word + 1..choice.end { not words[at].is_head })
     and (choice.ending == ending_before(choice.end, spare, words)
       or ends_for_waived_head(choice, spare, words))
     and choice.cost.fallbacks == fallbacks(choice.ending, words[choice.end - 1])
-    and choice.cost.unevenness == widening * widening
+    and choice.cost.unevenness == widening * widening + narrowing * narrowing
 }
 
 // How many ruled lines this takes, with the blank ones after it.

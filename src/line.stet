@@ -3,7 +3,7 @@ part proofs/line
 
 import ./length { Length }
 import ./passage { Word, allowance_of, width_of }
-import ./rules { GapSize, Rules }
+import ./rules { GapSize, Rules, Width }
 
 pub type WrittenWord {
   pub readonly word: Word,
@@ -34,12 +34,10 @@ spec fn is_right_blank(blank: Int, before: Word, is_widened: Bool, rules: Rules)
   any form in gap.forms { form is :inside(size) and size.allows(blank, is_widened) }
 }
 
-pub spec fn is_well_written(line: Line, rules: Rules) -> Bool {
-  measured_width(line) == rules.column.width
-    and line.blank_after >= 0
-    and every at in 1..line.words.size {
-      is_right_blank(line.words[at].blank_before, line.words[at - 1].word, line.is_widened(), rules)
-    }
+pub spec fn is_well_written(line: Line, width: Width, rules: Rules) -> Bool {
+  measured_width(line) == width and line.blank_after >= 0 and every at in 1..line.words.size {
+    is_right_blank(line.words[at].blank_before, line.words[at - 1].word, line.is_widened(), rules)
+  }
 }
 
 // The least blank between this word and the next on one line. It's 0 if they can't share one.
@@ -65,23 +63,35 @@ pub spec fn indent_growth(indent: GapSize?) -> Int { indent?.growth() else 0 }
 pub spec fn all_but_last(words: [Word]) -> [Word] { words[..max(words.size - 1, 0)] }
 
 // What's left of a line if nothing is widened, and each blank is as small as it may be.
-pub spec fn spare_room(words: [Word], indent: GapSize?, rules: Rules) -> Int {
-  rules.column.width
+pub spec fn spare_room(words: [Word], indent: GapSize?, width: Width, rules: Rules) -> Int {
+  width
     - least_indent(indent)
     - words.sum(word => width_of(word))
     - all_but_last(words).sum(word => least_blank(word, rules))
 }
 
 // What the letters have to gain in all. It's the spare room that no blank can take.
-pub spec fn widening_needed(words: [Word], indent: GapSize?, tail: Length?, rules: Rules) -> Int {
+pub spec fn widening_needed(
+  words: [Word],
+  indent: GapSize?,
+  tail: Length?,
+  width: Width,
+  rules: Rules,
+) -> Int {
   growth = indent_growth(indent) + all_but_last(words).sum(word => growth_after(word))
-  if tail is not none { 0 } else { max(spare_room(words, indent, rules) - growth, 0) }
+  if tail is not none { 0 } else { max(spare_room(words, indent, width, rules) - growth, 0) }
 }
 
-pub spec fn can_write(words: [Word], indent: GapSize?, tail: Length?, rules: Rules) -> Bool {
+pub spec fn can_write(
+  words: [Word],
+  indent: GapSize?,
+  tail: Length?,
+  width: Width,
+  rules: Rules,
+) -> Bool {
   (every word in all_but_last(words) { least_blank(word, rules) > 0 })
-    and spare_room(words, indent, rules) >= (tail else 0)
-    and widening_needed(words, indent, tail, rules) <= words.sum(word => allowance_of(word))
+    and spare_room(words, indent, width, rules) >= (tail else 0)
+    and widening_needed(words, indent, tail, width, rules) <= words.sum(word => allowance_of(word))
 }
 
 pub spec fn widening_of(line: Line) -> Int { line.words.sum(written => written.widening.sum()) }
@@ -169,25 +179,25 @@ fn size_after(word: Word, rules: Rules) -> GapSize? {
   if gap.forms.first() is some(:inside(size)) { size } else { none }
 }
 
-// Writes the words across the column, or returns none if they can't be made to fit it.
+// Writes the words across a column of this width, or returns none if they can't be made to fit it.
 //
 // The line begins with a gap if it has an `indent`. If it has a `tail`, it ends with a blank of at
 // least that, which takes all the spare room. Otherwise the gaps take what they can, and the
 // letters the rest.
-pub fn write(words: [Word], indent: GapSize?, tail: Length?, rules: Rules) -> Line? {
+pub fn write(words: [Word], indent: GapSize?, tail: Length?, width: Width, rules: Rules) -> Line? {
   claim if words.size > 0 {
-    (result is not none) == can_write(words, indent, tail, rules)
+    (result is not none) == can_write(words, indent, tail, width, rules)
   }
 
   claim if result is some(line) { line.words.map(written => written.word) == words }
-  claim if result is some(line) { is_well_written(line, rules) }
+  claim if result is some(line) { is_well_written(line, width, rules) }
   claim if result is some(line) {
     if tail is some(least) { line.blank_after >= least } else { line.blank_after == 0 }
   }
 
   claim if result is some(line) and words.size > 0 {
-    widening_of(line) == widening_needed(words, indent, tail, rules)
-      and (tail is none or line.blank_after == spare_room(words, indent, rules))
+    widening_of(line) == widening_needed(words, indent, tail, width, rules)
+      and (tail is none or line.blank_after == spare_room(words, indent, width, rules))
   }
 
   claim if result is some(line) and line.words.first() is some(first) {
@@ -224,16 +234,19 @@ pub fn write(words: [Word], indent: GapSize?, tail: Length?, rules: Rules) -> Li
 
   least_width = blanks.sum() + words.sum(word => word.width()) + (tail else 0)
   prove if words.size > 0 {
-    rules.column.width - least_width == spare_room(words, indent, rules) - (tail else 0)
+    width - least_width == spare_room(words, indent, width, rules) - (tail else 0)
   }
 
-  spare = try Length.of(rules.column.width - least_width)
+  spare = try Length.of(width - least_width)
   for_tail = if tail is none { 0 } else { spare }
   for_gaps = min(spare - for_tail, growths.sum())
   for_letters = spare - for_tail - for_gaps
   allowances = words.map(word => word.allowance())
   prove allowances.sum() == words.sum(word => allowance_of(word))
-  prove if words.size > 0 { for_letters == widening_needed(words, indent, tail, rules) }
+  prove if words.size > 0 {
+    for_letters == widening_needed(words, indent, tail, width, rules)
+  }
+
   if for_letters > allowances.sum() { return none }
 
   gap_extras = share_equally(for_gaps, growths)

@@ -1,8 +1,8 @@
 import ./fixtures { small_rules, words_of }
 
 fn written(text: Str, width: Int, indent: GapSize? = none, tail: Length? = none) -> Line? {
-  rules = small_rules(width, 2, "gap s inside 3\ngap p line-end 3\ngap m inside 3 to 4")
-  write(words_of(text, rules), indent, tail, rules)
+  rules = small_rules(99, 2, "gap s inside 3\ngap p line-end 3\ngap m inside 3 to 4")
+  write(words_of(text, rules), indent, tail, 100 * width, rules)
 }
 
 fn Line.blanks(self) -> List<Int> { @words.map(each => each.blank_before) + [@blank_after] }

@@ -50,7 +50,7 @@ fn has_layout(words: [Word], rules: Rules) -> Bool { dead_end(words, rules) is n
 fn first_unwritable(furthest: Int, words: [Word], rules: Rules) -> Int {
   var within_reach = List<Int>()
   for at in furthest..words.size {
-    if line.write(words[furthest..at + 1], none, 0, rules) is none { break }
+    if line.write(words[furthest..at + 1], none, 0, rules.column.width, rules) is none { break }
     within_reach.push(at)
   }
 

@@ -82,7 +82,7 @@ fn Search.settle(edit self, start: Start, words: [Word], rules: Rules) -> Bool {
   @prune(start, words, rules)
   prove @is_settling(slot(start), words, rules)
   if @states[slot(start)].costs.is_empty() { return false }
-  lines = breaks.lines_from(start, words, rules)
+  lines = breaks.lines_from(start, rules.column.width, words, rules)
   for at, line in lines {
     invariant @is_settling(slot(start), words, rules)
     invariant every tried in lines[..at] { @candidates.has(tried) }

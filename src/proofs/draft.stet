@@ -2,7 +2,7 @@ part of draft
 
 spec fn is_right_so_far(rows: [Row], words: [Word], rules: Rules) -> Bool {
   words_in(rows) == words
-    and (every row in rows { line.is_well_written(row.line, rules) })
+    and (every row in rows { line.is_well_written(row.line, row.width, rules) })
     and audit.keeps_each_row(rows, rules)
 }
 
@@ -51,7 +51,12 @@ proof fn leaves_right_gap(rows: [Row], at: Int, choice: Break, words: [Word], ru
     == if choice.ending is :flush {
       0
     } else {
-      line.spare_room(words[choice.start.word..choice.end], choice.start.indent, rules)
+      line.spare_room(
+        words[choice.start.word..choice.end],
+        choice.start.indent,
+        choice.width,
+        rules,
+      )
     }
 
   claim is_ready_for(rows, choice.next_start(), words, rules)
