@@ -5,7 +5,7 @@ import ./layout
 import ./length { Length }
 import ./line
 import ./passage { Word, allowance_of, width_of }
-import ./rules { Form, Gap, GapSize, Rules, Width }
+import ./rules { Count, Form, Gap, GapSize, Rules, Width }
 
 // A line starts at a word, after a gap if it has an `indent`.
 pub data Start { word: Size, indent: GapSize? = none }
@@ -15,15 +15,19 @@ pub type Ending =
   | gap(Form)  // at a section gap, in any form but `inside`
   | last       // at the end of the text
 
-// Less is better, and fewer fallback forms come before evenness. Squaring each line's widening
-// makes two slightly loose lines cheaper than one very loose one. What a line lacks of the usual
-// width is squared and added too.
-pub data Cost { fallbacks: Int = 0, unevenness: i128 = 0 }
+// Less is better. Fewer narrowed columns come first, then fewer fallback forms, and then evenness.
+// Squaring each line's widening makes two slightly loose lines cheaper than one very loose one.
+// What a line lacks of the usual width is squared and added too.
+pub data Cost { narrowed: Int = 0, fallbacks: Int = 0, unevenness: i128 = 0 }
 
 pub Cost is Ordered
 
 pub fn Cost.plus(self, other: Cost) -> Cost {
-  Cost { fallbacks: @fallbacks + other.fallbacks, unevenness: @unevenness + other.unevenness }
+  Cost {
+    narrowed: @narrowed + other.narrowed,
+    fallbacks: @fallbacks + other.fallbacks,
+    unevenness: @unevenness + other.unevenness,
+  }
 }
 
 // A line that holds the words from `start` up to, but not including, `end`. Its `width` is that of
@@ -32,6 +36,12 @@ pub data Break { start: Start, width: Width, end: Size, ending: Ending, cost: Co
 
 pub fn Break.next_start(self) -> Start {
   Start { word: @end, indent: if @ending is :gap(:indent(size)) { size } else { none } }
+}
+
+// What the line adds to a layout's cost. A narrowed column is counted once, at its first line.
+pub fn Break.cost_below(self, lines_above: Int, column_lines: Count) -> Cost {
+  if @cost.narrowed == 0 or lines_above % column_lines == 0 { return @cost }
+  Cost { ..@cost, narrowed: 0 }
 }
 
 pub fn Break.blank_lines(self) -> Int {
@@ -96,7 +106,8 @@ pub fn lines_from(start: Start, width: Width, words: [Word], rules: Rules) -> Li
   claim has_every_line(result, start, width, words.size, words, rules)
 
   narrowing: i128 = rules.column.width - width
-  least = Cost { unevenness: narrowing * narrowing }
+  is_counted = narrowing > 0 and not rules.column.narrows_freely
+  least = Cost { narrowed: Int(is_counted), unevenness: narrowing * narrowing }
   var found = List<Break>(), spare = width - (start.indent?.least else 0)
   var allowance = 0, gap_growth: Int = start.indent?.growth() else 0
   for at in start.word..words.size {

@@ -44,14 +44,16 @@ test "a gap inside a line makes up its width for free" {
 }
 
 test "a narrowed line, full or not, also costs the square of what it lacks" {
-  expect choices("W a aaaa", 4, narrowed_by: 2)
-    == [(1, :flush, Cost { unevenness: 130_000 }), (2, :flush, Cost { unevenness: 50_000 })]
-  expect choices("aa", 4, narrowed_by: 2) == [(1, :last, Cost { unevenness: 40_000 })]
+  expect choices("W a aaaa", 4, narrowed_by: 2) == [
+    (1, :flush, Cost { narrowed: 1, unevenness: 130_000 }),
+    (2, :flush, Cost { narrowed: 1, unevenness: 50_000 }),
+  ]
+  expect choices("aa", 4, narrowed_by: 2) == [(1, :last, Cost { narrowed: 1, unevenness: 40_000 })]
 }
 
 test "room for a gap goes by the narrowed width" {
   expect choices("aa \{p} b", 4, narrowed_by: 1)
-    == [(1, :gap(:blank_lines(2)), Cost { fallbacks: 1, unevenness: 10_000 })]
+    == [(1, :gap(:blank_lines(2)), Cost { narrowed: 1, fallbacks: 1, unevenness: 10_000 })]
 }
 
 table Piece | text: Str {

@@ -31,9 +31,24 @@ spec fn unevenness_of(row: Row, rules: Rules) -> Int {
   line.widening_of(row.line) * line.widening_of(row.line) + narrowing * narrowing
 }
 
-// The same as `layout.rank`, but going by how far the letters were really widened.
-spec fn rank(rows: [Row], rules: Rules) -> (Int, Int, Int) {
-  (rows.sum(row => fallbacks_on(row)), rows.sum(row => unevenness_of(row, rules)), rows.size)
+// How many of the columns are narrower than usual.
+spec fn narrowed_columns(rows: [Row], rules: Rules) -> Int {
+  last = rows.last() else return 0
+  above = rows[..rows.size - 1]
+  opens_column = above.size % rules.column.lines == 0
+  narrowed_columns(above, rules)
+    + if opens_column and last.width < rules.column.width { 1 } else { 0 }
+}
+
+// The same as `layout.rank`, but going by how the columns were really ruled and the letters
+// widened.
+spec fn rank(rows: [Row], rules: Rules) -> (Int, Int, Int, Int) {
+  (
+    if rules.column.narrows_freely { 0 } else { narrowed_columns(rows, rules) },
+    rows.sum(row => fallbacks_on(row)),
+    rows.sum(row => unevenness_of(row, rules)),
+    rows.size,
+  )
 }
 
 spec fn waives_no_head(words: [Word]) -> Bool {
@@ -49,8 +64,8 @@ fn add_rows(edit rows: List<Row>, choice: Break, words: [Word], rules: Rules) {
   proved require layout.stays_in_column(choice, rows.size, rules.column.lines)
   claim is_ready_for(rows, choice.next_start(), words, rules)
   claim rows.size == old rows.size + layout.height(choice)
-  claim rank(rows, rules).0 == rank(old rows, rules).0 + choice.cost.fallbacks
-  claim rank(rows, rules).1 == rank(old rows, rules).1 + choice.cost.unevenness
+  claim rank(rows, rules).1 == rank(old rows, rules).1 + choice.cost.fallbacks
+  claim rank(rows, rules).2 == rank(old rows, rules).2 + choice.cost.unevenness
 
   held = words[choice.start.word..choice.end]
   written = line.write(held, choice.start.indent, choice.ending.tail(), choice.width, rules)
@@ -67,8 +82,8 @@ fn add_rows(edit rows: List<Row>, choice: Break, words: [Word], rules: Rules) {
   for done in 0..choice.blank_lines() {
     invariant rows.size == with_words.size + done and rows[..with_words.size] == with_words
     invariant every at in with_words.size..rows.size { audit.is_blank(rows[at]) }
-    invariant rank(rows, rules).0 == rank(with_words, rules).0
-      and rank(rows, rules).1 == rank(with_words, rules).1
+    invariant rank(rows, rules).1 == rank(with_words, rules).1
+      and rank(rows, rules).2 == rank(with_words, rules).2
     invariant is_right_so_far(rows, words[..choice.end], rules)
 
     prove rows.size % rules.column.lines == old rows.size % rules.column.lines + 1 + done
@@ -84,13 +99,13 @@ fn write_rows(plan: [Break], words: [Word], rules: Rules) -> List<Row> {
   claim words_in(result) == words
   claim every row in result { line.is_well_written(row.line, row.width, rules) }
   claim audit.keeps_traditions(result, rules)
-  claim rank(result, rules) == layout.rank(plan)
+  claim rank(result, rules) == layout.rank(plan, rules)
 
   var rows = List<Row>()
   spec var start = Start { word: 0 }
   for at, choice in plan {
     invariant is_ready_for(rows, start, words, rules)
-      and rank(rows, rules) == layout.rank(plan[..at])
+      and rank(rows, rules) == layout.rank(plan[..at], rules)
     invariant layout.finishes(plan[at..], start, rows.size, words, rules)
 
     add_rows(edit rows, choice, words, rules)
@@ -121,7 +136,7 @@ pub fn make(words: [Word], rules: Rules) -> Draft {
   claim every other: List<Break> {
     every used: List<Sheet> {
       if is_on_sheets(other, used, words, rules) {
-        succeeds and rank(result.rows, rules) <= layout.rank(other)
+        succeeds and rank(result.rows, rules) <= layout.rank(other, rules)
       }
     }
   }

@@ -2,7 +2,7 @@
 import ./breaks { Break, Ending, Start }
 import ./line
 import ./passage { Word, width_of }
-import ./rules { Count, Form, Gap, GapSize, Rules }
+import ./rules { Count, Form, Gap, GapSize, Rules, Width }
 
 // Whether a gap could take this form, if `spare` is left of the line before it.
 pub spec fn has_room(form: Form, spare: Int, next: Word) -> Bool {
@@ -76,6 +76,8 @@ pub spec fn is_line(choice: Break, words: [Word], rules: Rules) -> Bool {
     and (every at in choice.start.word + 1..choice.end { not words[at].is_head })
     and (choice.ending == ending_before(choice.end, spare, words)
       or ends_for_waived_head(choice, spare, words))
+    and choice.cost.narrowed
+      == (if narrowing > 0 and not rules.column.narrows_freely { 1 } else { 0 })
     and choice.cost.fallbacks == fallbacks(choice.ending, words[choice.end - 1])
     and choice.cost.unevenness == widening * widening + narrowing * narrowing
 }
@@ -99,6 +101,12 @@ pub spec fn stays_in_column(choice: Break, lines_above: Int, column_lines: Count
   lines_above % column_lines + height(choice) <= column_lines
 }
 
+// A width may only change from one column to the next, and then by no more than the step.
+pub spec fn may_follow(width: Width, width_above: Width, lines_above: Int, rules: Rules) -> Bool {
+  width == width_above
+    or (lines_above % rules.column.lines == 0 and rules.column.is_within_step(width_above, width))
+}
+
 // The plan writes all the rest of the passage from `start`, below this many lines.
 pub spec fn finishes(
   plan: [Break],
@@ -118,8 +126,11 @@ pub spec fn finishes(
   first = plan[0]
   first.start == start
     and is_line(first, words, rules)
+    and rules.column.has_width(first.width)
     and may_start(words[start.word], lines_above, rules)
     and stays_in_column(first, lines_above, rules.column.lines)
+    and (plan.size == 1
+      or may_follow(plan[1].width, first.width, lines_above + height(first), rules))
     and finishes(plan[1..], first.next_start(), lines_above + height(first), words, rules)
 }
 
@@ -133,9 +144,19 @@ pub spec fn fits(plan: [Break], words: [Word], rules: Rules, most_columns: Int) 
   is_layout(plan, words, rules) and length(plan) <= most_columns * rules.column.lines
 }
 
+// How many narrowed columns count against a plan that's below this many lines.
+pub spec fn narrowed(plan: [Break], lines_above: Int, column_lines: Count) -> Int {
+  decreases plan.size
+
+  first = plan.first() else return 0
+  (if lines_above % column_lines == 0 { first.cost.narrowed } else { 0 })
+    + narrowed(plan[1..], lines_above + height(first), column_lines)
+}
+
 // What decides between two layouts. Less is better, and each item only breaks the ties before it.
-pub spec fn rank(plan: [Break]) -> (Int, Int, Int) {
+pub spec fn rank(plan: [Break], rules: Rules) -> (Int, Int, Int, Int) {
   (
+    narrowed(plan, 0, rules.column.lines),
     plan.sum(choice => choice.cost.fallbacks),
     plan.sum(choice => choice.cost.unevenness),
     length(plan),

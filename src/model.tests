@@ -14,10 +14,19 @@ pub data Case {
   words: List<CaseWord>,
   must_open_with_v: Bool,
   must_end_on_last_line: Bool,
+  narrow_widths: List<Int> = [],
+  step: Int? = none,
+  narrows_freely: Bool = false,
 }
 
-// `picture` has / between its lines, > for an indent and - for a blank line.
-pub data Layout { picture: Text, columns: Int, fallbacks: Int, unevenness: Int }
+// `picture` has / between its lines, > for an indent and - for a blank line. A narrowed line with
+// words begins with its width.
+pub data Layout { picture: Text, columns: Int, narrowed: Int, fallbacks: Int, unevenness: Int }
+
+// What decides between two layouts, before their length does.
+pub fn Case.cost(self, layout: Layout) -> (Int, Int, Int) {
+  (if @narrows_freely { 0 } else { layout.narrowed }, layout.fallbacks, layout.unevenness)
+}
 
 const vocabulary: List<Text> = ["W", "W", "vW", "vW", "Ww", "v", "w", "aw", "a", "abW"]
 
@@ -36,13 +45,20 @@ const form_lists: List<Text> = [
 ]
 
 // A gap, and a head after one, are each drawn once in so many chances.
-pub data Mix { gap: Int = 6, head_after_gap: Int = 12, has_largest_sizes: Bool = false }
+pub data Mix {
+  gap: Int = 6,
+  head_after_gap: Int = 12,
+  has_largest_sizes: Bool = false,
+  narrows: Bool = false,
+}
 
 pub const mixes: List<Mix> = [
   Mix {},
   Mix { gap: 4, head_after_gap: 2 },
   Mix { gap: 4, head_after_gap: 6, has_largest_sizes: true },
 ]
+
+pub const narrowing = Mix { gap: 5, head_after_gap: 6, has_largest_sizes: true, narrows: true }
 
 pub fn random_case(seed: Int, mix: Mix) -> Case {
   var rng = random.new(u64(seed)), words = List<CaseWord>()
@@ -67,13 +83,24 @@ pub fn random_case(seed: Int, mix: Mix) -> Case {
     words.push(CaseWord { text, is_head, gap })
   }
 
-  Case {
+  var case = Case {
     width: 4 + rng.below(5),
     lines: 1 + rng.below(3),
     words,
     must_open_with_v: rng.below(5) == 0,
     must_end_on_last_line: rng.below(5) == 0,
   }
+
+  if mix.narrows {
+    for _ in 0..=rng.below(3) {
+      case.narrow_widths.push_unique(case.width - 1 - rng.below(3))
+    }
+
+    if rng.below(2) == 0 { case.step = rng.below(3) }
+    case.narrows_freely = rng.below(3) == 0
+  }
+
+  case
 }
 
 // Word n is on line n + 1 of the file, and the gap after it is called gn.
@@ -98,12 +125,22 @@ pub fn Case.rules_file(self, parchment: Str = fixtures.plenty_of_parchment) -> T
 
   if @must_open_with_v { more.add("columns-begin-with v\n") }
   if @must_end_on_last_line { more.add("end-on-last-line\n") }
+  if not @narrow_widths.is_empty() {
+    more.add("narrow-widths {@narrow_widths.map(width => "{width}").join(" ")}\n")
+  }
+
+  if @step is some(step) { more.add("width-step {step}\n") }
+  if @narrows_freely { more.add("narrow-freely\n") }
   fixtures.rules_text(@width, @lines, more, parchment)
 }
 
-// Tries one choice of what follows each word: "space", "break", "end" or a gap's form. Even
-// if it fails, `furthest` is raised to the last word at which it started a line.
-fn Case.try_layout(self, joints: [GapForm], edit furthest: Int) -> Layout? {
+// A layout has reached a column whose width hasn't been chosen.
+type NeedsWidth {}
+
+// Tries one choice of each column's width, and of what follows each word: "space", "break", "end"
+// or a gap's form. Even if it fails, `furthest` is raised to the last word at which it started a
+// line.
+fn Case.try_layout(self, widths: [Int], joints: [GapForm], edit furthest: Int) -> Layout? {
   var rows = List<Text>(), row = "", used = 0, slack = 0, gap_slack = 0
   var starts_row = true, fallbacks = 0, unevenness = 0
   for at, word in @words {
@@ -114,6 +151,7 @@ fn Case.try_layout(self, joints: [GapForm], edit furthest: Int) -> Layout? {
     }
 
     if starts_row { furthest = max(furthest, at) }
+    width = widths.get(rows.size / @lines) else fail NeedsWidth {}
     row.add(word.text)
     used += word.text.size
     slack += word.text.count("w") + 3 * word.text.count("W")
@@ -124,7 +162,7 @@ fn Case.try_layout(self, joints: [GapForm], edit furthest: Int) -> Layout? {
       next = @words[at + 1]
       if form.kind == "inside" and (next.is_head or next.was_head) { continue }
       next_word = if form.kind == "inside" { next.text.size } else { 0 }
-      if used + form.size + next_word <= @width { return none }  // There was room for this one.
+      if used + form.size + next_word <= width { return none }  // There was room for this one.
     }
 
     may_gain = if joint.largest is some(largest) { largest - joint.size } else { @width }
@@ -136,7 +174,7 @@ fn Case.try_layout(self, joints: [GapForm], edit furthest: Int) -> Layout? {
       continue
     }
 
-    short_by = @width - used
+    short_by = width - used
     if short_by < (if joint.kind == "line-end" { joint.size } else { 0 }) { return none }
     if joint.kind == "break" and short_by > gap_slack {
       widening = short_by - gap_slack
@@ -144,7 +182,8 @@ fn Case.try_layout(self, joints: [GapForm], edit furthest: Int) -> Layout? {
       unevenness += widening * widening
     }
 
-    rows.push(row)
+    unevenness += (@width - width) * (@width - width)
+    rows.push(if width < @width { "{width}:{row}" } else { row })
     for _ in 0..(if joint.kind == "blank-lines" { joint.size } else { 0 }) {
       if rows.size % @lines == 0 { return none }
       rows.push("-")
@@ -158,7 +197,33 @@ fn Case.try_layout(self, joints: [GapForm], edit furthest: Int) -> Layout? {
   }
 
   if @must_end_on_last_line and rows.size % @lines != 0 { return none }
-  Layout { picture: rows.join("/"), columns: rows.size.ceil_div(@lines), fallbacks, unevenness }
+  columns = rows.size.ceil_div(@lines)
+  narrowed = widths[..columns].count(width => width < @width)
+  Layout { picture: rows.join("/"), columns, narrowed, fallbacks, unevenness }
+}
+
+// Tries these joints with every choice of widths for the columns after those that are `chosen`.
+fn Case.try_widths(self, chosen: [Int], joints: [GapForm], edit furthest: Int) -> List<Layout> {
+  tried = @try_layout(chosen, joints, edit furthest) catch _ {
+    var found = List<Layout>()
+    for width in @narrow_widths + [@width] {
+      if @step is some(step) and chosen.last() is some(last) and (width - last).abs() > step {
+        continue
+      }
+
+      found.append(@try_widths(chosen + [width], joints, edit furthest))
+    }
+
+    return found
+  }
+
+  if tried is some(layout) { [layout] } else { [] }
+}
+
+fn Case.try_all(self, edit furthest: Int) -> List<Layout> {
+  // It's quicker to give all the widths at once if there's no choice.
+  chosen = List.filled(if @narrow_widths.is_empty() { @words.size } else { 0 }, @width)
+  @every_choice().flat_map(joints => @try_widths(chosen, joints, edit furthest))
 }
 
 fn Case.every_choice(self) -> List<List<GapForm>> {
@@ -175,13 +240,13 @@ fn Case.every_choice(self) -> List<List<GapForm>> {
 // Every layout that keeps the rules, on any amount of parchment.
 pub fn Case.layouts(self) -> List<Layout> {
   var furthest = 0
-  @every_choice().filter_map(joints => @try_layout(joints, edit furthest))
+  @try_all(edit furthest)
 }
 
 // The furthest word at which a line can start, with every rule kept above it.
 pub fn Case.furthest_start(self) -> Int {
   var furthest = 0
-  for joints in @every_choice() { _ = @try_layout(joints, edit furthest) }
+  _ = @try_all(edit furthest)
   furthest
 }
 

@@ -45,17 +45,29 @@ pub fn Form.word(self) -> Str {
 pub data Gap { name: Text, forms: List<Form> }
   where every at in 1..forms.size { forms[at] is not :inside(_) }
 
+pub type NarrowWidths = List<Width> where it.size <= 6
+
 // A column has the usual `width`, or one of the narrow ones, which go from widest to narrowest.
 pub data Column {
   width: Width,
   lines: Count,
-  narrow_widths: List<Width> = [],
+  narrow_widths: NarrowWidths = [],
   width_step: Length? = none,    // the most that two neighbors may differ by
   narrows_freely: Bool = false,  // for better writing, and not only from need
 }
   where every at, narrow in narrow_widths {
     narrow < width and every wider in narrow_widths[..at] { narrow < wider }
   }
+
+pub spec fn Column.has_width(self, width: Int) -> Bool {
+  width == @width or any narrow in @narrow_widths { narrow == width }
+}
+
+// Whether columns of these widths may be neighbors.
+pub fn Column.is_within_step(self, a: Width, b: Width) -> Bool {
+  step = @width_step else return true
+  (a - b).abs() <= step
+}
 
 pub data Parchment {
   sheets: List<Width>,

@@ -3,7 +3,7 @@ part proofs/rules_file
 
 import unicode
 import ./length { Length }
-import ./rules { Column, Count, Form, Gap, GapSize, Letter, Parchment, Rules, Width }
+import ./rules { Column, Count, Form, Gap, GapSize, Letter, NarrowWidths, Parchment, Rules, Width }
 import ./source { Mistake }
 import ./stated
 
@@ -33,7 +33,7 @@ type Reader {
   seen: List<Setting> = [],
   column_width: Width? = none,
   column_lines: Count? = none,
-  narrow_widths: List<Width> = [],
+  narrow_widths: NarrowWidths = [],
   width_step: Length? = none,
   space: Width? = none,
   letters: Map<Text, Letter> = Map(),

@@ -1,21 +1,22 @@
 // Chooses the breaks for the whole passage at once, as a shortest path.
 //
-// A state is a line's start together with the number of lines above it in the scroll. That number
-// says where the line falls in its column, which the fixed points depend on, and how much parchment
-// is used. Each state keeps only the cheapest way to reach it.
+// A state is a line's start and width, together with the number of lines above it in the scroll.
+// That number says where the line falls in its column, which the fixed points and any change of
+// width depend on, and how much parchment is used. Each state keeps only the cheapest way to it.
 part proofs/search
 
 import ./breaks { Break, Cost, Start }
 import ./layout
 import ./passage { Word }
-import ./rules { Rules }
+import ./rules { Column, Rules, Width }
+import ./slots { Spot, end_of, is_spot, slot, width_at, width_count }
 import ./states { Goal, States, is_cheaper }
 
 pub type NoPlan =
   | stuck(Start)            // This is the furthest that a line could start.
   | too_long(columns: Int)  // There are layouts, but the shortest has this many columns.
 
-// The states of each start, by its slot, and every line that has been tried.
+// The states of each spot, by its slot, and every line that has been tried.
 type Search { states: List<States>, candidates: List<Break> = [] }
 
 // Whether the fixed points let this word start a line, or let the text end here.
@@ -29,71 +30,84 @@ fn may_reach(at: Size, lines_above: Int, words: [Word], rules: Rules) -> Bool {
   not opens_column or lines_above == 0 or word.letters[0].text == letter
 }
 
-// Each word has two starts, since only one of a gap's forms is an indent.
-fn slot(start: Start) -> Int {
-  2 * start.word + if start.indent is not none { 1 } else { 0 }
+// The slot that a line starts from.
+fn slot_of(line: Break, column: Column) -> Int {
+  slot(Spot { start: line.start, width: line.width }, column)
 }
 
-// The start that has this slot. It's none if no line can be indented there.
-fn start_in(at: Int, words: [Word]) -> Start? {
-  proved require 0 <= at < 2 * words.size
-  claim if result is some(start) { slot(start) == at and is_start(start, words) }
-  claim if result is none { at % 2 == 1 and layout.indent_at(at / 2, words) is none }
-
-  word = at / 2
-  if at % 2 == 0 { return Start { word } }
-  Start { word, indent: try breaks.indent_at(word, words) }
+// The slot that it leads to, if the next line has this width.
+fn slot_after(line: Break, width: Width, column: Column) -> Int {
+  slot(Spot { start: line.next_start(), width }, column)
 }
 
-// Drops the states of a start that break a fixed point, and those that can't be the best.
-fn Search.prune(edit self, start: Start, words: [Word], rules: Rules) {
-  proved require @is_settled_before(slot(start), words, rules)
-  claim @is_settled_before(slot(start), words, rules) and @is_pruned(slot(start), words, rules)
+// Whether a line can ever lead to this width. The text's last only leads to `end_of` it.
+fn may_lead_to(line: Break, width: Width, column: Column) -> Bool {
+  if line.ending is :last {
+    width == column.width
+  } else {
+    column.is_within_step(line.width, width)
+  }
+}
+
+// Whether a line has to be the last of its column to lead to this width.
+fn must_end_column(line: Break, width: Width) -> Bool {
+  line.ending is not :last and width != line.width
+}
+
+// Drops the states of a spot that break a fixed point, and those that can't be the best.
+fn Search.prune(edit self, spot: Spot, words: [Word], rules: Rules) {
+  spec at = slot(spot, rules.column)
+  proved require is_spot(spot, words, rules.column) and @is_settled_before(at, words, rules)
+  claim @is_settled_before(at, words, rules) and @is_pruned(at, words, rules)
 
   spec was = self
-  @states[slot(start)].prune(
+  @states[slot(spot, rules.column)].prune(
     rules.column.lines,
-    lines => may_reach(start.word, lines, words, rules),
+    lines => may_reach(spot.start.word, lines, words, rules),
   )
-  proof pruning_loses_nothing(was, self, slot(start), words, rules)
+  proof pruning_loses_nothing(was, self, at, words, rules)
 }
 
-// Tries a line from each state of its start.
+// Tries a line from each state of its spot, with each width that may come after it.
 fn Search.try_line(edit self, line: Break, words: [Word], rules: Rules) {
-  proved require is_candidate(line, words, rules) and @is_settling(slot(line.start), words, rules)
-  claim @is_settling(slot(line.start), words, rules) and @candidates == old @candidates + [line]
+  spec from = slot_of(line, rules.column)
+  proved require is_candidate(line, words, rules) and @is_settling(from, words, rules)
+  claim @is_settling(from, words, rules) and @candidates == old @candidates + [line]
 
-  spec was = self
+  column = rules.column
   id = u32(@candidates.size)
-  @states.edit_two(slot(line.start), slot(line.next_start()), (here, next) => {
-    next.reach(here, line, id, rules.column.lines)
-  })
-
   @candidates.push(line)
-  proof trying_loses_nothing(was, self, line, words, rules)
+  for place in 0..width_count(column) {
+    width = width_at(place, column)
+    if not may_lead_to(line, width, column) { continue }
+    @states.edit_two(slot_of(line, column), slot_after(line, width, column), (here, next) => {
+      next.reach(here, line, id, must_end_column(line, width), column.lines)
+    })
+  }
 }
 
-// Tries each line from a start, once every way to it is known. Returns whether there is one.
-fn Search.settle(edit self, start: Start, words: [Word], rules: Rules) -> Bool {
-  proved require start.word < words.size and is_start(start, words)
-  proved require @is_settled_before(slot(start), words, rules)
-  claim @is_settled_before(slot(start) + 1, words, rules)
+// Tries each line from a spot, once every way to it is known. Returns whether there is one.
+fn Search.settle(edit self, spot: Spot, words: [Word], rules: Rules) -> Bool {
+  proved require spot.start.word < words.size and is_spot(spot, words, rules.column)
+  proved require @is_settled_before(slot(spot, rules.column), words, rules)
+  claim @is_settled_before(slot(spot, rules.column) + 1, words, rules)
 
-  @prune(start, words, rules)
-  prove @is_settling(slot(start), words, rules)
-  if @states[slot(start)].costs.is_empty() { return false }
-  lines = breaks.lines_from(start, rules.column.width, words, rules)
+  here = slot(spot, rules.column)
+  @prune(spot, words, rules)
+  prove @is_settling(here, words, rules)
+  if @states[here].costs.is_empty() { return false }
+  lines = breaks.lines_from(spot.start, spot.width, words, rules)
   for at, line in lines {
-    invariant @is_settling(slot(start), words, rules)
+    invariant @is_settling(here, words, rules)
     invariant every tried in lines[..at] { @candidates.has(tried) }
 
     @try_line(line, words, rules)
   }
 
-  prove @has_tried_before(slot(start) + 1, words, rules)
+  prove @has_tried_before(here + 1, words, rules)
   spec was = self
-  @states[slot(start)].forget_costs()
-  proof forgetting_loses_nothing(was, self, slot(start), words, rules)
+  @states[here].forget_costs()
+  proof forgetting_loses_nothing(was, self, here, words, rules)
   true
 }
 
@@ -118,35 +132,38 @@ fn best_length(ends: States, most_lines: Int) -> Int? {
 }
 
 fn Search.trace_back(self, length: Int, words: [Word], rules: Rules) -> List<Break> {
-  proved require @is_sound(2 * words.size, words, rules)
-    and @is_pruned(2 * words.size, words, rules)
-  proved require @states[2 * words.size].cost_at(length) is not none
+  spec end = last_slot(words, rules)
+  proved require @is_sound(end, words, rules) and @is_pruned(end, words, rules)
+  proved require @states[end].cost_at(length) is not none
   claim layout.is_layout(result, words, rules)
-  claim @states[2 * words.size].cost_at(length) is some(cost)
-    and layout.rank(result) == (cost.fallbacks, cost.unevenness, length)
+  claim @states[end].cost_at(length) is some(cost)
+    and layout.rank(result, rules) == (cost.narrowed, cost.fallbacks, cost.unevenness, length)
 
-  var plan = List<Break>(), start = Start { word: words.size }, lines_above = length
-  while slot(start) > 0 {
-    invariant is_start(start, words) and slot(start) <= 2 * words.size
-    invariant layout.finishes(plan.reversed(), start, lines_above, words, rules)
+  var plan = List<Break>(), spot = end_of(words, rules.column), lines_above = length
+  while spot.start.word > 0 {
+    invariant is_spot(spot, words, rules.column)
+      and spot == first_spot(plan.reversed(), words, rules)
+    invariant layout.finishes(plan.reversed(), spot.start, lines_above, words, rules)
     invariant lines_above + layout.length(plan) == length
-    invariant @states[slot(start)].cost_at(lines_above) is some(cost)
-      and @states[2 * words.size].cost_at(length) is some(total)
+    invariant @states[slot(spot, rules.column)].cost_at(lines_above) is some(cost)
+      and @states[end].cost_at(length) is some(total)
+      and cost.narrowed + layout.narrowed(plan.reversed(), lines_above, rules.column.lines)
+        == total.narrowed
       and cost.fallbacks + plan.sum(each => each.cost.fallbacks) == total.fallbacks
       and cost.unevenness + plan.sum(each => each.cost.unevenness) == total.unevenness
 
-    prove @is_reached(slot(start), lines_above, 2 * words.size, rules)
-    id = @states[slot(start)].way(lines_above) else panic("this state was reached")
+    here = slot(spot, rules.column)
+    prove @is_reached(here, lines_above, end, rules)
+    id = @states[here].way(lines_above) else panic("this state was reached")
     line = @candidates[id]
-    proof next_start_is_start(line, words, rules)
-    prove line.next_start() == start
+    prove line.next_start() == spot.start
     prove (plan + [line]).reversed() == [line] + plan.reversed()
     plan.push(line)
-    start = line.start
+    spot = Spot { start: line.start, width: line.width }
     lines_above -= 1 + line.blank_lines()
   }
 
-  prove @is_reached(0, lines_above, 2 * words.size, rules)
+  prove @is_reached(slot(spot, rules.column), lines_above, end, rules)
   plan.reverse()
   plan
 }
@@ -158,7 +175,7 @@ pub fn best_plan(words: [Word], rules: Rules, most_columns: Int) -> List<Break> 
   // It only fails if no layout fits, and none that fits is better than the result.
   claim every other: List<Break> {
     if layout.fits(other, words, rules, most_columns) {
-      succeeds and layout.rank(result) <= layout.rank(other)
+      succeeds and layout.rank(result, rules) <= layout.rank(other, rules)
     }
   }
 
@@ -166,23 +183,28 @@ pub fn best_plan(words: [Word], rules: Rules, most_columns: Int) -> List<Break> 
     every other: List<Break> { not layout.is_layout(other, words, rules) }
   }
 
-  end = Start { word: words.size }
-  var search = Search { states: List.filled(slot(end) + 1, States.unreached()) }
-  search.states[0] = States.first()
+  column = rules.column
+  end = end_of(words, column)
+  var search = Search {
+    states: List.filled(slot(end, column) + width_count(column), States.unreached()),
+  }
+
+  // The first column may have any width.
+  for place in 0..width_count(column) { search.states[place] = States.first() }
   var furthest = Start { word: 0 }
-  for at in 0..slot(end) {
+  for at in 0..slot(end, column) {
     invariant search.is_settled_before(at, words, rules)
 
-    start = start_in(at, words) else {
+    spot = slots.spot_in(at, words, column) else {
       proof skips_unused_slot(search, at, words, rules)
       continue
     }
 
-    if search.settle(start, words, rules) { furthest = start }
+    if search.settle(spot, words, rules) { furthest = spot.start }
   }
 
   search.prune(end, words, rules)
-  ends = search.states[slot(end)]
+  ends = search.states[slot(end, column)]
   proof matches_every_layout(search, words, rules)
   if ends.costs.is_empty() { fail NoPlan.stuck(furthest) }
   length = best_length(ends, most_columns * rules.column.lines)

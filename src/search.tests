@@ -2,13 +2,15 @@ import ./fixtures { small_rules, words_of }
 import ./model
 import ./rules_file
 
-// Shows a plan with / between its lines, > for an indent and - for a blank line.
+// Shows a plan with / between its lines, > for an indent and - for a blank line. A narrowed line
+// with words begins with its width.
 fn planned(text: Str, rules: Rules, most_columns: Int = 99) -> Text {
   words = words_of(text, rules)
   var lines = List<Text>()
   for line in best_plan(words, rules, most_columns) {
     indent = if line.start.indent is not none { ">" } else { "" }
-    lines.push(indent + words[line.start.word..line.end].map(word => word.text()).join(" "))
+    width = if line.width < rules.column.width { "{line.width / 100}:" } else { "" }
+    lines.push(width + indent + words[line.start.word..line.end].map(word => word.text()).join(" "))
     lines.grow_by(line.blank_lines(), "-")
   }
 
@@ -83,6 +85,34 @@ test "a less even layout is taken if the best one needs too much parchment" {
   expect planned(text, rules, most_columns: 1) fails NoPlan.too_long(2)
 }
 
+test "a column is narrowed only from need, unless it may be done freely" {
+  expect planned("aW aaaaa", small_rules(5, 1, "narrow-widths 3")) == "aW/aaaaa"
+  expect planned("aW aaaaa", small_rules(5, 1, "narrow-widths 3\nnarrow-freely")) == "3:aW/aaaaa"
+  expect planned("aa aaaaa", small_rules(5, 1, "narrow-widths 2")) == "2:aa/aaaaa"
+}
+
+test "a fallback is preferred to a narrowed column, unless that may be done freely" {
+  forms = "narrow-widths 3\ngap p line-end 2\ngap p indent 1"
+  expect planned("a a a \{p} b", small_rules(5, 2, forms)) == "a a a/>b"
+  expect planned("a a a \{p} b", small_rules(5, 2, "{forms}\nnarrow-freely")) == "3:a a/3:a/b"
+}
+
+test "a column keeps its width to its end, and the next is within the step" {
+  text = "aaa aaa aaaaa"
+  expect planned(text, small_rules(5, 2, "narrow-widths 3 4\nwidth-step 2")) == "3:aaa/3:aaa/aaaaa"
+  expect planned(text, small_rules(5, 2, "narrow-widths 3 4\nwidth-step 1")) fails NoPlan.stuck(_)
+  expect planned(text, small_rules(5, 3, "narrow-widths 3 4")) fails NoPlan.stuck(_)
+  expect planned("aaa aaa a", small_rules(5, 1, "narrow-widths 3\nwidth-step 0"))
+    == "3:aaa/3:aaa/3:a"
+}
+
+test "a tie goes the same way however the narrow widths are listed" {
+  // The first two columns may be either way round, at the same cost.
+  widths = each("1 3", "3 1")
+  expect planned("a a a aaaaaaa", small_rules(7, 1, "narrow-widths {widths}"))
+    == "1:a/3:a a/aaaaaaa"
+}
+
 // Compares the search with the model, and says which way the case went.
 fn check_against_model(case: model.Case, most_columns: Int) -> Text {
   rules = rules_file.read(case.rules_file())
@@ -93,7 +123,7 @@ fn check_against_model(case: model.Case, most_columns: Int) -> Text {
   }
 
   fitting = layouts.filter(tried => tried.columns <= most_columns)
-  best = fitting.map(tried => (tried.fallbacks, tried.unevenness)).min() else {
+  best = fitting.map(tried => case.cost(tried)).min() else {
     _ = planned(case.text_file(), rules, most_columns) catch no_plan {
       expect no_plan == :too_long(shortest)
       return "too long"
@@ -103,22 +133,20 @@ fn check_against_model(case: model.Case, most_columns: Int) -> Text {
   }
 
   picture = planned(case.text_file(), rules, most_columns)
-  expect fitting.any(tried => {
-    tried.picture == picture and (tried.fallbacks, tried.unevenness) == best
-  })
+  expect fitting.any(tried => { tried.picture == picture and case.cost(tried) == best })
 
   // Of two that are equally good, the shorter is chosen.
   expect fitting.all(tried => {
-    (tried.fallbacks, tried.unevenness) != best or tried.picture.count("/") >= picture.count("/")
+    case.cost(tried) != best or tried.picture.count("/") >= picture.count("/")
   })
 
-  is_cramped = layouts.any(tried => (tried.fallbacks, tried.unevenness) < best)
+  is_cramped = layouts.any(tried => case.cost(tried) < best)
   if is_cramped { "cramped" } else { "best" }
 }
 
 test "finds the best layout that the model does, and fails only if it has none" {
   set_time_limit(120s)
-  mix = each(model.mixes)
+  mix = each(model.mixes + [model.narrowing])
   var outcomes = Map<Text, Int>()
   for seed in 0..6000 {
     outcomes.increment(check_against_model(model.random_case(seed, mix), 1 + seed % 5))

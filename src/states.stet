@@ -1,5 +1,5 @@
-// The search's states for one start of a line: the cheapest way to reach it below each number of
-// lines.
+// The search's states for one start of a line, at one width: the cheapest way to reach it below
+// each number of lines.
 import ./breaks { Break, Cost }
 import ./layout
 import ./rules { Count }
@@ -36,20 +36,17 @@ pub spec fn States.way_at(self, lines: Int) -> u32? {
   if 0 <= at < @reached_by.size { @reached_by[at] } else { none }
 }
 
-pub spec fn is_sum(total: Cost, a: Cost, b: Cost) -> Bool {
-  total.fallbacks == a.fallbacks + b.fallbacks and total.unevenness == a.unevenness + b.unevenness
-}
-
 // A number of lines and a cost, with no limit on their sizes.
-pub spec data Goal { lines: Int, fallbacks: Int, unevenness: Int }
+pub spec data Goal { lines: Int, narrowed: Int, fallbacks: Int, unevenness: Int }
 
 pub spec fn goal(lines: Int, cost: Cost) -> Goal {
-  Goal { lines, fallbacks: cost.fallbacks, unevenness: cost.unevenness }
+  Goal { lines, narrowed: cost.narrowed, fallbacks: cost.fallbacks, unevenness: cost.unevenness }
 }
 
-pub spec fn Goal.after(self, line: Break) -> Goal {
+pub spec fn Goal.after(self, line: Break, column_lines: Count) -> Goal {
   Goal {
     lines: @lines + layout.height(line),
+    narrowed: @narrowed + if @lines % column_lines == 0 { line.cost.narrowed } else { 0 },
     fallbacks: @fallbacks + line.cost.fallbacks,
     unevenness: @unevenness + line.cost.unevenness,
   }
@@ -57,8 +54,10 @@ pub spec fn Goal.after(self, line: Break) -> Goal {
 
 pub spec fn is_within(cost: Cost?, goal: Goal) -> Bool {
   cost is some(known)
-    and (known.fallbacks < goal.fallbacks
-      or (known.fallbacks == goal.fallbacks and known.unevenness <= goal.unevenness))
+    and (known.narrowed < goal.narrowed
+      or (known.narrowed == goal.narrowed
+        and (known.fallbacks < goal.fallbacks
+          or (known.fallbacks == goal.fallbacks and known.unevenness <= goal.unevenness))))
 }
 
 // This state is as cheap as the goal, and on the same line of its column or of an earlier one.
@@ -214,6 +213,12 @@ pub fn is_cheaper(cost: Cost, other: Cost?) -> Bool {
   if other is some(known) { cost < known } else { true }
 }
 
+// The line can be written below this many, and is the last of its column if it has to be.
+pub spec fn has_place(line: Break, above: Int, ends_column: Bool, column_lines: Count) -> Bool {
+  layout.stays_in_column(line, above, column_lines)
+    and (not ends_column or (above + layout.height(line)) % column_lines == 0)
+}
+
 // The state is as it was, or else it's now reached from `before` by this line.
 pub spec fn is_kept_or_reached(
   now: States,
@@ -222,6 +227,7 @@ pub spec fn is_kept_or_reached(
   before: States,
   line: Break,
   id: u32,
+  ends_column: Bool,
   column_lines: Count,
 ) -> Bool {
   above = lines - layout.height(line)
@@ -229,8 +235,8 @@ pub spec fn is_kept_or_reached(
     or (now.way_at(lines) == id
       and now.cost_at(lines) is some(cost)
       and before.cost_at(above) is some(earlier)
-      and is_sum(cost, earlier, line.cost)
-      and layout.stays_in_column(line, above, column_lines))
+      and goal(lines, cost) == goal(above, earlier).after(line, column_lines)
+      and has_place(line, above, ends_column, column_lines))
 }
 
 pub spec fn is_no_dearer(now: States, was: States) -> Bool {
@@ -245,43 +251,59 @@ pub spec fn has_tried(
   before: States,
   above: Int,
   line: Break,
+  ends_column: Bool,
   column_lines: Count,
 ) -> Bool {
-  if before.cost_at(above) is some(cost) and layout.stays_in_column(line, above, column_lines) {
-    is_within(now.cost_at(above + layout.height(line)), goal(above, cost).after(line))
+  if before.cost_at(above) is some(cost) and has_place(line, above, ends_column, column_lines) {
+    is_within(now.cost_at(above + layout.height(line)), goal(above, cost).after(line, column_lines))
   }
 }
 
-// Offers these states each way of reaching them from `before` by one more line.
-pub fn States.reach(edit self, before: States, line: Break, id: u32, column_lines: Count) {
+// Offers these states each way of reaching them from `before` by one more line. If it
+// `ends_column`, that's only the ways in which it's the last of a column.
+pub fn States.reach(
+  edit self,
+  before: States,
+  line: Break,
+  id: u32,
+  ends_column: Bool,
+  column_lines: Count,
+) {
   proved require @has_costs() and before.has_costs()
   claim @has_costs()
   claim is_no_dearer(self, old self)
-  claim every above: Int { has_tried(self, before, above, line, column_lines) }
+  claim every above: Int {
+    has_tried(self, before, above, line, ends_column, column_lines)
+  }
+
   claim every lines: Int {
-    is_kept_or_reached(self, old self, lines, before, line, id, column_lines)
+    is_kept_or_reached(self, old self, lines, before, line, id, ends_column, column_lines)
   }
 
   blank_lines = line.blank_lines()
   low = before.fewest_lines + 1 + blank_lines
   @cover(low, low + before.costs.size)
-  for at, known in before.costs {
+  stride = if ends_column { column_lines } else { 1 }
+  var at = (-low).floor_mod(stride)
+  while at < before.costs.size {
     // Each state of `before` up to here has been offered, and a later offer can only be cheaper.
     invariant every above: Int {
-      above >= before.fewest_lines + at or has_tried(self, before, above, line, column_lines)
+      above >= before.fewest_lines + at
+        or has_tried(self, before, above, line, ends_column, column_lines)
     }
-
-    cost = (known else continue).plus(line.cost)
 
     // Blank lines at the top of a column would look like its margin, so they can't run over.
-    if blank_lines > 0 and (before.fewest_lines + at) % column_lines + blank_lines >= column_lines {
-      continue
+    lines_above = before.fewest_lines + at
+    runs_over = blank_lines > 0 and lines_above % column_lines + blank_lines >= column_lines
+    if before.costs[at] is some(known) and not runs_over {
+      cost = known.plus(line.cost_below(lines_above, column_lines))
+      target = low + at - @fewest_lines
+      if is_cheaper(cost, @costs[target]) {
+        @costs[target] = cost
+        @reached_by[target] = id
+      }
     }
 
-    target = low + at - @fewest_lines
-    if is_cheaper(cost, @costs[target]) {
-      @costs[target] = cost
-      @reached_by[target] = id
-    }
+    at += stride
   }
 }

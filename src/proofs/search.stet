@@ -3,18 +3,26 @@
 // as good remains (`has_lost_nothing`), so the search keeps up with any other layout (`keeps_up`).
 part of search
 
-spec fn is_start(start: Start, words: [Word]) -> Bool {
-  start.indent is none or start.indent == layout.indent_at(start.word, words)
+spec fn last_slot(words: [Word], rules: Rules) -> Int {
+  slot(end_of(words, rules.column), rules.column)
+}
+
+// Where a plan for the rest of the passage begins.
+spec fn first_spot(plan: [Break], words: [Word], rules: Rules) -> Spot {
+  first = plan.first() else return end_of(words, rules.column)
+  Spot { start: first.start, width: first.width }
 }
 
 spec fn is_candidate(line: Break, words: [Word], rules: Rules) -> Bool {
-  layout.is_line(line, words, rules) and is_start(line.start, words)
+  layout.is_line(line, words, rules)
+    and slots.is_start(line.start, words)
+    and rules.column.has_width(line.width)
 }
 
-proof fn next_start_is_start(line: Break, words: [Word], rules: Rules) {
-  require layout.is_line(line, words, rules)
-  claim is_start(line.next_start(), words)
-  claim slot(line.start) < slot(line.next_start()) <= 2 * words.size
+// The line can be written below this many, with this width after it.
+spec fn leads_to(line: Break, above: Int, width: Width, column: Column) -> Bool {
+  may_lead_to(line, width, column)
+    and states.has_place(line, above, must_end_column(line, width), column.lines)
 }
 
 spec fn Search.has_costs_from(self, first: Int) -> Bool {
@@ -25,16 +33,18 @@ spec fn Search.has_costs_from(self, first: Int) -> Bool {
 spec fn Search.is_reached(self, at: Int, lines: Int, settled: Int, rules: Rules) -> Bool {
   if not (0 <= at < @states.size) { return true }
   cost = @states[at].cost_at(lines) else return true
-  if at == 0 { return lines == 0 and cost == Cost {} }
+  if at < width_count(rules.column) { return lines == 0 and cost == Cost {} }
   id = @states[at].way_at(lines) else return false
   if id >= @candidates.size { return false }
   line = @candidates[id]
   above = lines - layout.height(line)
-  slot(line.next_start()) == at
-    and slot(line.start) < min(settled, at)
-    and @states[slot(line.start)].cost_at(above) is some(earlier)
-    and states.is_sum(cost, earlier, line.cost)
-    and layout.stays_in_column(line, above, rules.column.lines)
+  width = slots.width_in(at, rules.column)
+  from = slot_of(line, rules.column)
+  slot_after(line, width, rules.column) == at
+    and 0 <= from < min(settled, at)
+    and @states[from].cost_at(above) is some(earlier)
+    and states.goal(lines, cost) == states.goal(above, earlier).after(line, rules.column.lines)
+    and leads_to(line, above, width, rules.column)
 }
 
 spec fn is_allowed(word: Int, lines: Int, words: [Word], rules: Rules) -> Bool {
@@ -44,16 +54,17 @@ spec fn is_allowed(word: Int, lines: Int, words: [Word], rules: Rules) -> Bool {
 
 spec fn Search.is_pruned(self, at: Int, words: [Word], rules: Rules) -> Bool {
   0 <= at < @states.size and every lines: Int {
-    @states[at].cost_at(lines) is none or is_allowed(at / 2, lines, words, rules)
+    @states[at].cost_at(lines) is none
+      or is_allowed(slots.word_in(at, rules.column), lines, words, rules)
   }
 }
 
 // Every state was reached by keeping the rules. The first `settled` slots no longer change.
 spec fn Search.is_sound(self, settled: Int, words: [Word], rules: Rules) -> Bool {
-  @states.size == 2 * words.size + 1
-    and 0 <= settled < @states.size
+  @states.size == last_slot(words, rules) + width_count(rules.column)
+    and 0 <= settled <= last_slot(words, rules)
     and (every line in @candidates {
-      is_candidate(line, words, rules) and slot(line.start) < settled
+      is_candidate(line, words, rules) and slot_of(line, rules.column) < settled
     })
     and (every at in 0..@states.size {
       every lines: Int { @is_reached(at, lines, settled, rules) }
@@ -62,30 +73,43 @@ spec fn Search.is_sound(self, settled: Int, words: [Word], rules: Rules) -> Bool
 }
 
 // If the line may follow this state of its start, some state where it leads is at least as good.
-spec fn Search.is_followed(self, line: Break, above: Int, words: [Word], rules: Rules) -> Bool {
-  from = slot(line.start)
-  to = slot(line.next_start())
-  if not (from < to < @states.size) { return false }
+spec fn Search.is_followed(
+  self,
+  line: Break,
+  above: Int,
+  width: Width,
+  words: [Word],
+  rules: Rules,
+) -> Bool {
+  if not rules.column.has_width(width) { return true }
+  from = slot_of(line, rules.column)
+  to = slot_after(line, width, rules.column)
+  if not (0 <= from < to < @states.size) { return false }
   cost = @states[from].cost_at(above) else return true
-  goal = states.goal(above, cost).after(line)
-  if layout.stays_in_column(line, above, rules.column.lines)
-      and is_allowed(line.end, goal.lines, words, rules) {
+  goal = states.goal(above, cost).after(line, rules.column.lines)
+  if leads_to(line, above, width, rules.column) and is_allowed(line.end, goal.lines, words, rules) {
     @states[to].meets(goal, rules.column.lines)
   }
 }
 
 // Nothing has been lost of what the lines that were tried lead to.
 spec fn Search.has_lost_nothing(self, words: [Word], rules: Rules) -> Bool {
-  @states.size > 0 and @states[0].cost_at(0) == Cost {} and every line in @candidates {
-    every above: Int { @is_followed(line, above, words, rules) }
-  }
+  width_count(rules.column) <= @states.size
+    and (every at in 0..width_count(rules.column) { @states[at].cost_at(0) == Cost {} })
+    and every line in @candidates {
+      every above: Int {
+        every width: Width { @is_followed(line, above, width, words, rules) }
+      }
+    }
 }
 
 // Every line has been tried from each of these slots that has a state.
 spec fn Search.has_tried_before(self, settled: Int, words: [Word], rules: Rules) -> Bool {
   every line: Break {
-    if slot(line.start) < min(settled, @states.size) and is_candidate(line, words, rules) {
-      @candidates.has(line) or every lines: Int { @states[slot(line.start)].cost_at(lines) is none }
+    if slot_of(line, rules.column) < min(settled, @states.size)
+        and is_candidate(line, words, rules) {
+      @candidates.has(line)
+        or every lines: Int { @states[slot_of(line, rules.column)].cost_at(lines) is none }
     }
   }
 }
@@ -119,9 +143,8 @@ spec fn is_best_length(length: Int?, ends: States, most_lines: Int) -> Bool {
 
 proof fn skips_unused_slot(search: Search, at: Int, words: [Word], rules: Rules) {
   require search.is_settled_before(at, words, rules),
-    at < 2 * words.size,
-    at % 2 == 1,
-    layout.indent_at(at / 2, words) is none
+    at < last_slot(words, rules),
+    slots.spot_in(at, words, rules.column) is none
   claim search.is_settled_before(at + 1, words, rules)
 }
 
@@ -140,7 +163,8 @@ proof fn pruning_loses_nothing(was: Search, now: Search, at: Int, words: [Word],
   }
 
   require every lines: Int {
-    if was.states[at].cost_at(lines) is some(cost) and is_allowed(at / 2, lines, words, rules) {
+    if was.states[at].cost_at(lines) is some(cost)
+        and is_allowed(slots.word_in(at, rules.column), lines, words, rules) {
       now.states[at].meets(states.goal(lines, cost), rules.column.lines)
     }
   }
@@ -149,29 +173,8 @@ proof fn pruning_loses_nothing(was: Search, now: Search, at: Int, words: [Word],
 
   prove every goal: Goal {
     if was.states[at].meets(goal, rules.column.lines)
-        and is_allowed(at / 2, goal.lines, words, rules) {
+        and is_allowed(slots.word_in(at, rules.column), goal.lines, words, rules) {
       now.states[at].meets(goal, rules.column.lines)
-    }
-  }
-}
-
-proof fn trying_loses_nothing(was: Search, now: Search, line: Break, words: [Word], rules: Rules) {
-  require was.is_sound(slot(line.start) + 1, words, rules), was.has_lost_nothing(words, rules)
-  require is_candidate(line, words, rules)
-
-  spec to = slot(line.next_start())
-
-  require differ_only_at(was, now, to), now.candidates == was.candidates + [line]
-  require states.is_no_dearer(now.states[to], was.states[to])
-  require every above: Int {
-    states.has_tried(now.states[to], was.states[slot(line.start)], above, line, rules.column.lines)
-  }
-
-  claim now.has_lost_nothing(words, rules)
-
-  prove every goal: Goal {
-    if was.states[to].meets(goal, rules.column.lines) {
-      now.states[to].meets(goal, rules.column.lines)
     }
   }
 }
@@ -187,58 +190,57 @@ proof fn forgetting_loses_nothing(was: Search, now: Search, at: Int, words: [Wor
   claim now.has_lost_nothing(words, rules)
 }
 
-spec fn after_all(goal: Goal, plan: [Break]) -> Goal {
-  rank = layout.rank(plan)
+spec fn after_all(goal: Goal, plan: [Break], rules: Rules) -> Goal {
+  rank = layout.rank(plan, rules)
   Goal {
-    lines: goal.lines + rank.2,
-    fallbacks: goal.fallbacks + rank.0,
-    unevenness: goal.unevenness + rank.1,
+    lines: goal.lines + rank.3,
+    narrowed: goal.narrowed + layout.narrowed(plan, goal.lines, rules.column.lines),
+    fallbacks: goal.fallbacks + rank.1,
+    unevenness: goal.unevenness + rank.2,
   }
 }
 
 // The search keeps up with any plan, a line at a time.
-proof fn keeps_up(
-  search: Search,
-  plan: [Break],
-  start: Start,
-  goal: Goal,
-  words: [Word],
-  rules: Rules,
-) {
-  require search.is_settled_before(2 * words.size, words, rules)
-  require layout.finishes(plan, start, goal.lines, words, rules),
-    is_start(start, words),
-    slot(start) <= 2 * words.size
-  require search.states[slot(start)].meets(goal, rules.column.lines)
-  claim search.states[2 * words.size].meets(after_all(goal, plan), rules.column.lines)
+proof fn keeps_up(search: Search, plan: [Break], goal: Goal, words: [Word], rules: Rules) {
+  spec spot = first_spot(plan, words, rules)
+  spec end = last_slot(words, rules)
+
+  require search.is_settled_before(end, words, rules), is_spot(spot, words, rules.column)
+  require layout.finishes(plan, spot.start, goal.lines, words, rules)
+  require search.states[slot(spot, rules.column)].meets(goal, rules.column.lines)
+
+  claim search.states[end].meets(after_all(goal, plan, rules), rules.column.lines)
+
   decreases plan.size
 
   if plan.size > 0 {
     line = plan[0]
-    prove is_allowed(line.end, goal.after(line).lines, words, rules)
+    next = first_spot(plan[1..], words, rules)
+    later = goal.after(line, rules.column.lines)
+    prove is_allowed(line.end, later.lines, words, rules)
     prove every above: Int {
-      if search.states[slot(start)].meets_at(above, goal, rules.column.lines) {
-        search.states[slot(line.next_start())].meets(goal.after(line), rules.column.lines)
+      if search.states[slot(spot, rules.column)].meets_at(above, goal, rules.column.lines) {
+        search.states[slot(next, rules.column)].meets(later, rules.column.lines)
       }
     } by {
       prove search.candidates.has(line)
-      prove search.is_followed(line, above, words, rules)
+      prove search.is_followed(line, above, next.width, words, rules)
     }
 
-    keeps_up(search, plan[1..], line.next_start(), goal.after(line), words, rules)
+    keeps_up(search, plan[1..], later, words, rules)
   }
 }
 
 proof fn matches_every_layout(search: Search, words: [Word], rules: Rules) {
-  require search.is_settled_before(2 * words.size, words, rules)
+  require search.is_settled_before(last_slot(words, rules), words, rules)
   claim every plan: List<Break> {
     if layout.is_layout(plan, words, rules) {
-      search.states[2 * words.size].meets(
-        after_all(states.goal(0, Cost {}), plan),
+      search.states[last_slot(words, rules)].meets(
+        after_all(states.goal(0, Cost {}), plan, rules),
         rules.column.lines,
       )
     }
   } by {
-    keeps_up(search, plan, Start { word: 0 }, states.goal(0, Cost {}), words, rules)
+    keeps_up(search, plan, states.goal(0, Cost {}), words, rules)
   }
 }
