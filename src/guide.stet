@@ -3,7 +3,7 @@ import unicode
 import ./draft { Draft, Row }
 import ./length
 import ./line { Line }
-import ./rules { Form, Gap, Rules }
+import ./rules { Form, Gap, Rules, Width }
 import ./sheets
 
 const key = """
@@ -126,31 +126,44 @@ fn extreme(label: Str, widening: Int, rows: [Row], column_lines: Int) -> Text {
   "{label}: {place}{others}, widened by {length.show(widening)}.\n"
 }
 
-fn summary(draft: Draft, column_lines: Int) -> Text {
+fn summary(draft: Draft, widths: [Width], rules: Rules) -> Text {
   rows = draft.rows
+  column_lines = rules.column.lines
   counts = [
     rows
       .sum(row => row.line.words.sum(each => each.word.letters.size))
       .with_noun("letter", "letters"),
     rows.sum(row => row.line.words.size).with_noun("word", "words"),
     rows.size.with_noun("line", "lines"),
-    rows.size.ceil_div(column_lines).with_noun("column", "columns"),
+    widths.size.with_noun("column", "columns"),
     draft.sheets.size.with_noun("sheet", "sheets"),
   ]
 
   var text = "Draft for review: {counts.join(", ")}.\n"
+  narrowed = widths.count(width => width < rules.column.width)
+  if narrowed > 0 {
+    text.add("Narrowed: {narrowed.with_noun("column", "columns")}.\n")
+  }
+
   widenings = rows.filter_map(row => looseness(row))
   if widenings.min() is some(least) { text.add(extreme("Tightest", least, rows, column_lines)) }
   if widenings.max() is some(most) { text.add(extreme("Loosest", most, rows, column_lines)) }
   "{text}{key}\n"
 }
 
+fn column_heading(number: Int, width: Width, rules: Rules) -> Text {
+  narrowing = if width < rules.column.width { ", narrowed to {length.show(width)}" } else { "" }
+  "Column {number}{narrowing}"
+}
+
 pub fn text(draft: Draft, rules: Rules, shows_letters: Bool = false) -> Text {
   lines = rules.column.lines
-  var guide = summary(draft, lines), column = 0
+  widths = draft.rows.chunks(lines).map(rows => rows[0].width)
+  var guide = summary(draft, widths, rules), column = 0
   for at, sheet in draft.sheets {
     width = rules.parchment.sheets[sheet.index]
-    spare = width - sheets.width_for(sheet.columns, rules)
+    saved = widths[column..column + sheet.columns].sum(each => rules.column.width - each)
+    spare = width - sheets.width_for(sheet.columns, rules) + saved
     guide.add(
       "\nSheet {at + 1} is number {sheet.index + 1} in your list, {length.show(width)} wide. "
     )
@@ -159,8 +172,9 @@ pub fn text(draft: Draft, rules: Rules, shows_letters: Bool = false) -> Text {
     )
     for _ in 0..sheet.columns {
       rows = draft.rows[column * lines..].first_items(lines)
+      heading = column_heading(column + 1, widths[column], rules)
       column += 1
-      guide.add("\nColumn {column}\n{column_text(rows, shows_letters)}")
+      guide.add("\n{heading}\n{column_text(rows, shows_letters)}")
     }
   }
 

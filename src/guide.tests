@@ -46,6 +46,21 @@ test "shows sheets, columns, gaps and the tightest and loosest lines" {
     """
 }
 
+test "each sheet's spare room goes by its own columns, and the last column may be narrowed" {
+  parchment = "sheet 15 x 2\nmargin 2\ngutter 1\ncolumns-per-sheet 1 to 8"
+  rules = small_rules(5, 1, "narrow-widths 4 3\nwidth-step 1", parchment)
+  guide = guide_for("aaaaa aaaa aaa bb", rules)
+  expect guide.lines()[1] == "Narrowed: 3 columns." and guide.ends_with("| bb [2.00]\n")
+  expect guide.lines().filter(line => line.starts_with("Sheet") or line.starts_with("Column")) == [
+    "Sheet 1 is number 1 in your list, 15.00 wide. It has 2 columns, with 1.00 to spare.",
+    "Column 1",
+    "Column 2, narrowed to 4.00",
+    "Sheet 2 is number 2 in your list, 15.00 wide. It has 2 columns, with 3.00 to spare.",
+    "Column 3, narrowed to 3.00",
+    "Column 4, narrowed to 4.00",
+  ]
+}
+
 test "a column whose full lines are all alike has no marks" {
   guide = guide_for("aW aW a", small_rules(3, 9))
   expect not guide.contains("tightest") and not guide.contains("loosest")

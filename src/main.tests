@@ -236,3 +236,186 @@ test "widening beside a gap counts toward evenness" with scenarios {
     expect ran == CommandResult { exit_code: 0, stdout: guide }
   })
 }
+
+// Drafts a text in columns that are usually 12 mm wide, and may be narrowed to 10 or 8.
+fn run_narrowing(more: Str, text: Str, lines: Int = 2, sheet: Int = 120) -> CommandResult {
+  write_file(
+    "rules",
+    """
+      column-width 12
+      column-lines {lines}
+      space 1
+      letter a 1 to 2
+      letter b 2
+      sheet {sheet}
+      margin 2
+      gutter 3
+      columns-per-sheet 1 to 6
+      narrow-widths 10 8
+      {more}
+      """,
+  )
+  write_file("text", text)
+  run_command("rules text")
+}
+
+test "a column is narrowed to bring a word to the head of the next" with scenarios {
+  guide = """
+    Draft for review: 19 letters, 9 words, 4 lines, 2 columns, 1 sheet.
+    Narrowed: 1 column.
+    Tightest: column 1, line 1, widened by 1.00.
+    Loosest: column 1, line 2 (and 1 other line), widened by 3.00.
+    {key}
+
+    Sheet 1 is number 1 in your list, 120.00 wide. It has 2 columns, with 93.00 to spare.
+
+    Column 1, narrowed to 8.00
+    line  widen  share  notes     | text
+       1   1.00    50%  tightest  | ab ab
+       2   3.00    75%  loosest   | aaa a
+
+    Column 2
+    line  widen  share  notes  | text
+       1   3.00   100%  head   | ba aa b
+       2                       | baa aba [3.00]
+
+    """
+  with_tool(() => {
+    ran = run_narrowing("", "ab ab aaa a \{head} ba aa b baa aba")
+    expect ran == CommandResult { exit_code: 0, stdout: guide }
+  })
+}
+
+test "no column is narrowed just for evenness" with scenarios {
+  guide = """
+    Draft for review: 20 letters, 9 words, 4 lines, 2 columns, 1 sheet.
+    Tightest: column 1, line 2, widened by 1.00.
+    Loosest: column 1, line 1 (and 1 other line), widened by 4.00.
+    {key}
+
+    Sheet 1 is number 1 in your list, 120.00 wide. It has 2 columns, with 89.00 to spare.
+
+    Column 1
+    line  widen  share  notes     | text
+       1   4.00    80%  loosest   | baa aaa
+       2   1.00    33%  tightest  | aab ab b
+
+    Column 2
+    line  widen  share  notes  | text
+       1   4.00   100%         | aab a a
+       2                       | aaa [9.00]
+
+    """
+  with_tool(() => {
+    ran = run_narrowing("end-on-last-line", "baa aaa aab ab b aab a a aaa")
+    expect ran == CommandResult { exit_code: 0, stdout: guide }
+  })
+}
+
+test "narrow-freely narrows a column for evenness" with scenarios {
+  guide = """
+    Draft for review: 20 letters, 9 words, 4 lines, 2 columns, 1 sheet.
+    Narrowed: 1 column.
+    Tightest: column 2, line 1, widened by 1.00.
+    Loosest: column 1, line 1 (and 1 other line), widened by 2.00.
+    {key}
+
+    Sheet 1 is number 1 in your list, 120.00 wide. It has 2 columns, with 91.00 to spare.
+
+    Column 1, narrowed to 10.00
+    line  widen  share  notes  | text
+       1   2.00    40%         | baa aaa
+       2   2.00    67%         | aab ab
+
+    Column 2
+    line  widen  share  notes  | text
+       1   1.00    25%         | b aab a a
+       2                       | aaa [9.00]
+
+    """
+  with_tool(() => {
+    ran = run_narrowing("end-on-last-line\nnarrow-freely", "baa aaa aab ab b aab a a aaa")
+    expect ran == CommandResult { exit_code: 0, stdout: guide }
+  })
+}
+
+test "columns widen again by no more than the step" with scenarios {
+  guide = """
+    Draft for review: 28 letters, 12 words, 5 lines, 3 columns, 1 sheet.
+    Narrowed: 2 columns.
+    Tightest: column 1, line 1 (and 3 other lines), widened by 0.00.
+    Loosest: column 1, line 1 (and 3 other lines), widened by 0.00.
+    {key}
+
+    Sheet 1 is number 1 in your list, 120.00 wide. It has 3 columns, with 80.00 to spare.
+
+    Column 1, narrowed to 8.00
+    line  widen  share  notes  | text
+       1   0.00                | aaa aab
+       2   0.00                | a bbb
+
+    Column 2, narrowed to 10.00
+    line  widen  share  notes  | text
+       1   0.00                | baa aaa a
+       2   0.00                | abb bb
+
+    Column 3
+    line  widen  share  notes  | text
+       1                head   | a aa baa [3.00]
+
+    """
+  with_tool(() => {
+    ran = run_narrowing("width-step 2", "aaa aab a bbb baa aaa a abb bb \{head} a aa baa")
+    expect ran == CommandResult { exit_code: 0, stdout: guide }
+  })
+}
+
+test "gaps and blank lines go by the width of their own column" with scenarios {
+  guide = """
+    Draft for review: 23 letters, 10 words, 6 lines, 2 columns, 1 sheet.
+    Narrowed: 1 column.
+    Tightest: column 1, line 1, widened by 1.00.
+    Loosest: column 2, line 2, widened by 2.00.
+    {key}
+
+    Sheet 1 is number 1 in your list, 120.00 wide. It has 2 columns, with 91.00 to spare.
+
+    Column 1, narrowed to 10.00
+    line  widen  share  notes                       | text
+       1   1.00    25%                              | bba aaa
+       2                \{p} blank-lines (fallback)  | a ba aa [2.00]
+       3                                            | [10.00]
+
+    Column 2
+    line  widen  share  notes                        | text
+       1                head, \{s} indent (fallback)  | bab a [5.00]
+       2   2.00    40%                               | [4.00] aaa aa
+       3                                             | bab [7.00]
+
+    """
+  with_tool(() => {
+    ran = run_narrowing(
+      "gap p line-end 3\ngap p blank-lines 1\ngap s inside 3 to 4\ngap s indent 3 to 4",
+      "bba aaa a ba aa \{p} \{head} bab a \{s} aaa aa bab",
+      lines: 3,
+    )
+    expect ran == CommandResult { exit_code: 0, stdout: guide }
+  })
+}
+
+test "a sheet holds no more columns for their being narrowed" with scenarios {
+  with_tool(() => {
+    expect run_narrowing("", "ab ab aaa a \{head} ba aa b baa aba", sheet: 30) == refused(
+      "there isn't enough parchment: the shortest layout has 2 columns, and the sheets hold 1"
+    )
+  })
+}
+
+test "a narrow width that isn't below the usual one is a mistake in the rules" with scenarios {
+  with_tool(() => {
+    write_file("rules", "narrow-widths 10 12\n{rules_text(12, 2)}")
+    write_file("text", "ab ab aaa a \{head} ba aa b baa aba")
+    expect run_command("rules text")
+      == bad_input("rules: narrow-widths has 12.00, which isn't below column-width")
+  })
+}

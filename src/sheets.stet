@@ -6,7 +6,8 @@ import ./rules { Rules, Width }
 // `index` is the sheet's place among those that the rules list.
 pub data Sheet { index: Size, columns: Int }
 
-// The width that some columns take on a sheet, with their gutters and the sheet's margins.
+// The width that some columns take on a sheet, with their gutters and the sheet's margins. Sheets
+// are cut for the usual width, so a narrowed column is given as much room as any other.
 pub fn width_for(columns: Int, rules: Rules) -> Int {
   columns * rules.column.width + (columns - 1) * rules.parchment.gutter + 2 * rules.parchment.margin
 }
