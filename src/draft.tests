@@ -14,7 +14,7 @@ test "a draft has its rows and the sheets for them" {
 
 test "every layout that's found can be written" {
   set_time_limit(120s)
-  mix = each(model.mixes + [model.narrowing])
+  mix = each(model.mixes)
   for seed in 0..2000 {
     case = model.random_case(seed, mix)
     rules = rules_file.read(case.rules_file())

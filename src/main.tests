@@ -403,6 +403,14 @@ test "gaps and blank lines go by the width of their own column" with scenarios {
   })
 }
 
+test "the step is named if it's all that stands in the way" with scenarios {
+  with_tool(() => {
+    expect run_narrowing("width-step 1", "aba ba aaa b \{head} aa aba b aa ba") == refused(
+      "width-step can't be met: every layout has two neighboring columns that differ by more"
+    )
+  })
+}
+
 test "a sheet holds no more columns for their being narrowed" with scenarios {
   with_tool(() => {
     expect run_narrowing("", "ab ab aaa a \{head} ba aa b baa aba", sheet: 30) == refused(

@@ -17,6 +17,7 @@ pub data Case {
   narrow_widths: List<Int> = [],
   step: Int? = none,
   narrows_freely: Bool = false,
+  first_indent: Int = 0,  // If it's above 0, the text begins with an indent of at least this.
 }
 
 // `picture` has / between its lines, > for an indent and - for a blank line. A narrowed line with
@@ -29,6 +30,9 @@ pub fn Case.cost(self, layout: Layout) -> (Int, Int, Int) {
 }
 
 const vocabulary: List<Text> = ["W", "W", "vW", "vW", "Ww", "v", "w", "aw", "a", "abW"]
+
+// Words that can't widen often need a narrowed column.
+const rigid_words: List<Text> = ["ab", "vab"]
 
 const form_lists: List<Text> = [
   "inside",
@@ -56,12 +60,12 @@ pub const mixes: List<Mix> = [
   Mix {},
   Mix { gap: 4, head_after_gap: 2 },
   Mix { gap: 4, head_after_gap: 6, has_largest_sizes: true },
+  Mix { gap: 6, head_after_gap: 6, has_largest_sizes: true, narrows: true },
 ]
-
-pub const narrowing = Mix { gap: 5, head_after_gap: 6, has_largest_sizes: true, narrows: true }
 
 pub fn random_case(seed: Int, mix: Mix) -> Case {
   var rng = random.new(u64(seed)), words = List<CaseWord>()
+  texts = if mix.narrows { vocabulary + rigid_words } else { vocabulary }
   count = 1 + rng.below(11)
   for at in 0..count {
     var gap = List<GapForm>()
@@ -77,7 +81,7 @@ pub fn random_case(seed: Int, mix: Mix) -> Case {
       }
     }
 
-    text = vocabulary[rng.below(vocabulary.size)]
+    text = texts[rng.below(texts.size)]
     follows_gap = at > 0 and not words[at - 1].gap.is_empty()
     is_head = rng.below(if follows_gap { mix.head_after_gap } else { 12 }) == 0
     words.push(CaseWord { text, is_head, gap })
@@ -134,14 +138,18 @@ pub fn Case.rules_file(self, parchment: Str = fixtures.plenty_of_parchment) -> T
   fixtures.rules_text(@width, @lines, more, parchment)
 }
 
+// The word that starts a line, and whether it's flush.
+type LineStart = (Int, Bool)
+
 // A layout has reached a column whose width hasn't been chosen.
 type NeedsWidth {}
 
 // Tries one choice of each column's width, and of what follows each word: "space", "break", "end"
 // or a gap's form. Even if it fails, `furthest` is raised to the last word at which it started a
 // line.
-fn Case.try_layout(self, widths: [Int], joints: [GapForm], edit furthest: Int) -> Layout? {
-  var rows = List<Text>(), row = "", used = 0, slack = 0, gap_slack = 0
+fn Case.try_layout(self, widths: [Int], joints: [GapForm], edit furthest: LineStart) -> Layout? {
+  var rows = List<Text>(), row = "", used = @first_indent, slack = 0
+  var gap_slack = if @first_indent > 0 { @width } else { 0 }
   var starts_row = true, fallbacks = 0, unevenness = 0
   for at, word in @words {
     opens_column = starts_row and rows.size % @lines == 0
@@ -150,7 +158,7 @@ fn Case.try_layout(self, widths: [Int], joints: [GapForm], edit furthest: Int) -
       if not (word.is_head or word.text.starts_with("v")) { return none }
     }
 
-    if starts_row { furthest = max(furthest, at) }
+    if starts_row and (at, used == 0) > furthest { furthest = (at, used == 0) }
     width = widths.get(rows.size / @lines) else fail NeedsWidth {}
     row.add(word.text)
     used += word.text.size
@@ -203,7 +211,12 @@ fn Case.try_layout(self, widths: [Int], joints: [GapForm], edit furthest: Int) -
 }
 
 // Tries these joints with every choice of widths for the columns after those that are `chosen`.
-fn Case.try_widths(self, chosen: [Int], joints: [GapForm], edit furthest: Int) -> List<Layout> {
+fn Case.try_widths(
+  self,
+  chosen: [Int],
+  joints: [GapForm],
+  edit furthest: LineStart,
+) -> List<Layout> {
   tried = @try_layout(chosen, joints, edit furthest) catch _ {
     var found = List<Layout>()
     for width in @narrow_widths + [@width] {
@@ -220,7 +233,7 @@ fn Case.try_widths(self, chosen: [Int], joints: [GapForm], edit furthest: Int) -
   if tried is some(layout) { [layout] } else { [] }
 }
 
-fn Case.try_all(self, edit furthest: Int) -> List<Layout> {
+fn Case.try_all(self, edit furthest: LineStart) -> List<Layout> {
   // It's quicker to give all the widths at once if there's no choice.
   chosen = List.filled(if @narrow_widths.is_empty() { @words.size } else { 0 }, @width)
   @every_choice().flat_map(joints => @try_widths(chosen, joints, edit furthest))
@@ -239,15 +252,22 @@ fn Case.every_choice(self) -> List<List<GapForm>> {
 
 // Every layout that keeps the rules, on any amount of parchment.
 pub fn Case.layouts(self) -> List<Layout> {
-  var furthest = 0
+  var furthest = (0, false)
   @try_all(edit furthest)
 }
 
 // The furthest word at which a line can start, with every rule kept above it.
 pub fn Case.furthest_start(self) -> Int {
-  var furthest = 0
+  var furthest = (0, false)
   _ = @try_all(edit furthest)
-  furthest
+  furthest.0
+}
+
+// Whether a line can start flush at this word, and none further on.
+pub fn Case.stops_flush_at(self, word: Int) -> Bool {
+  var furthest = (0, false)
+  _ = @try_all(edit furthest)
+  furthest == (word, true)
 }
 
 // The same case, as if the text ended after this many words.

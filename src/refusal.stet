@@ -1,13 +1,13 @@
 // Finds the requirement to name when there's no layout.
 //
-// Requirements are added back in turn: lines and gaps, each head in order, the opening letter and
-// the ending. The first that leaves no layout is named. The layouts that are found on the way are
-// never shown.
+// Requirements are added back in turn: lines and gaps, each head in order, the opening letter, the
+// ending and the step between widths. The first that leaves no layout is named. The layouts that
+// are found on the way are never shown.
 import ./breaks { Start }
 import ./length
 import ./line
 import ./passage { Word }
-import ./rules { Gap, GapSize, Rules }
+import ./rules { Column, Gap, Letter, Rules }
 import ./search { NoPlan }
 import ./sheets
 
@@ -20,6 +20,7 @@ pub type Refusal =
   | head(word: Int)
   | opening_letter(word: Int, letter: Text)
   | ending
+  | width_step
   | parchment(columns: Int)
 
 // Where the search gets stuck, or none if there's a layout on enough parchment.
@@ -57,28 +58,33 @@ fn first_unwritable(furthest: Int, words: [Word], rules: Rules) -> Int {
   furthest + within_reach.partition_point(at => has_layout(words[..at + 1], rules))
 }
 
-// Whether the section after a gap could be written if the gap might have any form and size. Its
-// first line could then hold any words that fit, either flush or after the least indent.
+// Whether the section after a gap could be written alone, from the top of a column, if the gap
+// might have any form and size. Its first line could then hold any words that fit, either flush or
+// after the least indent.
 fn could_other_form_help(gap_at: Int, words: [Word], rules: Rules) -> Bool {
   rest = words[gap_at + 1..]
   section = rest[..(rest.find_where(word => word.gap_after is not none) else rest.size - 1) + 1]
-  any_indent = Gap { name: "", forms: [:indent(GapSize { least: 1 })] }
-  before = Word { ..words[gap_at], gap_after: any_indent }
-  has_layout(section, rules) or has_layout([before] + section, rules)
+
+  // A passage can't begin with a gap, but a thin letter with no limit fills a line the same way.
+  any_indent = Letter { text: "", width: 1, allowance: length.longest }
+  indented = Word { ..section[0], letters: [any_indent] + section[0].letters }
+  has_layout(section, rules) or has_layout([indented] + section[1..], rules)
 }
 
 // No line that starts at `furthest` leads anywhere. The last gap before the word that can't be
 // written is at fault if it has no room, or if it's what leaves a line that can't be filled.
-fn blame_line(furthest: Int, words: [Word], rules: Rules) -> Refusal {
-  stop = first_unwritable(furthest, words, rules)
+fn blame_line(furthest: Start, words: [Word], rules: Rules) -> Refusal {
+  stop = first_unwritable(furthest.word, words, rules)
   gap_at = words[..stop].find_last_where(word => word.gap_after is not none)
-    else return :unfillable(furthest)
+    else return :unfillable(furthest.word)
   gap = words[gap_at].gap_after else panic("this word has a gap")
-  if gap_at + 1 == stop { return :gap_after(gap_at, gap) }
+
+  // If the word can start a line flush, the gap had room, and it's the column that's too narrow.
+  if gap_at + 1 == stop and furthest != Start { word: stop } { return :gap_after(gap_at, gap) }
   if could_other_form_help(gap_at, words, rules) {
-    :gap_before_line(gap_at, gap, furthest)
+    :gap_before_line(gap_at, gap, furthest.word)
   } else {
-    :unfillable(furthest)
+    :unfillable(furthest.word)
   }
 }
 
@@ -99,11 +105,12 @@ pub fn diagnose(no_plan: NoPlan, words: [Word], rules: Rules) -> Refusal {
     return :too_wide(at)
   }
 
-  free_ending = Rules { ..rules, must_end_on_last_line: false }
+  any_step = Rules { ..rules, column: Column { ..rules.column, width_step: none } }
+  free_ending = Rules { ..any_step, must_end_on_last_line: false }
   no_customs = Rules { ..free_ending, opening_letter: none }
   headless = waive_heads_from(0, words)
   if dead_end(headless, no_customs) is some(start) {
-    return blame_line(start.word, headless, no_customs)
+    return blame_line(start, headless, no_customs)
   }
 
   if not has_layout(words, no_customs) { return :head(blame_head(words, no_customs)) }
@@ -111,7 +118,11 @@ pub fn diagnose(no_plan: NoPlan, words: [Word], rules: Rules) -> Refusal {
     return :opening_letter(start.word, letter)
   }
 
-  :ending
+  if rules.column.width_step is not none and has_layout(words, any_step) {
+    :width_step
+  } else {
+    :ending
+  }
 }
 
 fn place(at: Int, words: [Word]) -> Text {
@@ -136,6 +147,8 @@ pub fn Refusal.message(self, words: [Word], rules: Rules) -> Text {
       "the column opening at {place(at, words)} can't be met, along with the gaps and earlier heads"
     :opening_letter(at, letter) => "columns-begin-with {letter} can't be met: no layout that keeps it gets past {place(at, words)}"
     :ending => "end-on-last-line can't be met: no layout ends on the last line of a column"
+    :width_step =>
+      "width-step can't be met: every layout has two neighboring columns that differ by more"
     :parchment(columns) => "there isn't enough parchment: the shortest layout has {columns.with_noun("column", "columns")}, "
       + "and the sheets hold {sheets.capacity(rules)}"
   }

@@ -98,6 +98,41 @@ test "says how much parchment is needed" {
     == "there isn't enough parchment: the shortest layout has 3 columns, and the sheets hold 2"
 }
 
+test "names the step only if there's a layout without it" {
+  step = "narrow-widths 3\nwidth-step 1"
+  expect message_for("aaa aaaaa", small_rules(5, 1, step))
+    == "width-step can't be met: every layout has two neighboring columns that differ by more"
+  expect message_for("aaa aaaaa", small_rules(5, 1, "{step}\ncolumns-begin-with v"))
+    .starts_with("columns-begin-with v can't be met")
+  expect message_for("aaa aaa aaaaa", small_rules(5, 2, "{step}\nend-on-last-line"))
+    .starts_with("end-on-last-line can't be met")
+}
+
+test "the shortest layout keeps within the step" {
+  parchment = "sheet 11\nmargin 0\ngutter 1\ncolumns-per-sheet 1 to 8"
+  text = "aaa aaa a a a"
+  expect message_for(text, small_rules(5, 1, "narrow-widths 3", parchment))
+    .contains("the shortest layout has 3 columns")
+  expect message_for(text, small_rules(5, 1, "narrow-widths 3\nwidth-step 1", parchment))
+    .contains("the shortest layout has 4 columns")
+}
+
+test "a word that only a narrowed column can't hold isn't too wide, and the gap before it had room" {
+  rules = small_rules(5, 3, "narrow-widths 3\ngap p line-end 1")
+  line = "no line can be filled within the letters' limits, starting at 'bbbb'"
+  expect message_for("aaa bbbb", rules).starts_with(line)
+  expect message_for("aaa aa \{p} bbbb", rules).contains("once it's written as you allow, {line}")
+  expect message_for("aaa aa \{p} bbbb bbbb b", rules).starts_with(line)
+}
+
+test "a gap's section is tried from the top of a column, even when it's indented" {
+  // Alone and indented, the first fills a narrowed column and goes on in one of the usual width.
+  // The second could only be written from a column's last line.
+  rules = small_rules(5, 2, "narrow-widths 3\ngap p line-end 1")
+  expect message_for("a \{p} aa aaa aaaaa", rules).starts_with("the gap \{p} after 'a'")
+  expect message_for("a \{p} aaaa aaa aaa a", rules).starts_with("no line can be filled")
+}
+
 fn Case.is_possible(self) -> Bool { not @layouts().is_empty() }
 
 // The case with no customs, and only the heads before this word.
@@ -111,11 +146,17 @@ fn Case.with_heads_before(self, word: Int) -> Case {
   eased
 }
 
-// Whether some other rule for the gap after this word would let the text reach the next gap.
+// Whether some other rule for the gap after this word would let the text reach the next gap. If
+// columns may be narrowed, the section is tried alone from the top of one.
 fn Case.has_better_form(self, gap_at: Int) -> Bool {
   var end = gap_at + 2
   while end < @words.size and @words[end - 1].gap.is_empty() { end += 1 }
   var changed = @cut_to(end)
+  if not @narrow_widths.is_empty() {
+    changed.words.remove_range(0, gap_at + 1)
+    return changed.is_possible() or Case { ..changed, first_indent: 1 }.is_possible()
+  }
+
   for kind in ["inside", "line-end", "indent", "blank-lines"] {
     for size in (if kind == "line-end" { 0 } else { 1 })..@width {
       changed.words[gap_at].gap = [GapForm { kind, size }]
@@ -135,7 +176,10 @@ fn Case.line_at(self, start: Int) -> Text {
 fn Case.line_or_gap_at_fault(self) -> Text {
   var written = 1
   while @cut_to(written + 1).is_possible() { written += 1 }
-  if not @words[written - 1].gap.is_empty() { return "no-room g{written - 1} after {written - 1}" }
+  if not @words[written - 1].gap.is_empty() and not @stops_flush_at(written) {
+    return "no-room g{written - 1} after {written - 1}"
+  }
+
   gap_at = @words[..written].find_last_where(word => not word.gap.is_empty())
   if gap_at is some(at) and @has_better_form(at) {
     return "gap g{at} after {at} leaves line {@furthest_start()}"
@@ -148,6 +192,11 @@ fn Case.line_or_gap_at_fault(self) -> Text {
 fn Case.at_fault(self, most_columns: Int) -> Text {
   if @layouts().map(layout => layout.columns).min() is some(shortest) {
     return if shortest <= most_columns { "nothing" } else { "parchment {shortest}" }
+  }
+
+  if @step is not none {
+    any_step = Case { ..self, step: none }
+    return if any_step.is_possible() { "step" } else { any_step.at_fault(most_columns) }
   }
 
   if @words.find_where(word => word.text.size > @width) is some(at) { return "too-wide {at}" }
@@ -172,6 +221,7 @@ fn named(case: Case, most_columns: Int) -> Text {
     :head(at) => "head {at}"
     :opening_letter(at, letter) => "letter {letter} {at}"
     :ending => "ending"
+    :width_step => "step"
     :parchment(columns) => "parchment {columns}"
   }
 }
@@ -183,7 +233,12 @@ test "the requirement and the words that are named are the ones that the model f
   for seed in 0..4000 {
     // A few cases get a column that's narrower than some of their words.
     drawn = model.random_case(seed, mix)
-    case = if seed < 3800 { drawn } else { Case { ..drawn, width: 2 } }
+    case = if seed < 3800 {
+      drawn
+    } else {
+      Case { ..drawn, width: 2, narrow_widths: drawn.narrow_widths.filter(width => width < 2) }
+    }
+
     most_columns = if seed < 3000 { 11 } else { 1 + seed % 4 }
     at_fault = case.at_fault(most_columns)
     expect (seed, named(case, most_columns)) == (seed, at_fault)
@@ -191,5 +246,5 @@ test "the requirement and the words that are named are the ones that the model f
   }
 
   // Each kind of answer has been tried many times.
-  expect kinds.size == 10 and kinds.all((_, count) => count >= 10)
+  expect kinds.size == 10 + Int(mix.narrows) and kinds.all((_, count) => count >= 10)
 }

@@ -13,7 +13,7 @@ import ./slots { Spot, end_of, is_spot, slot, width_at, width_count }
 import ./states { Goal, States, is_cheaper }
 
 pub type NoPlan =
-  | stuck(Start)            // This is the furthest that a line could start.
+  | stuck(Start)            // The furthest that a line could start, flush if it can be.
   | too_long(columns: Int)  // There are layouts, but the shortest has this many columns.
 
 // The states of each spot, by its slot, and every line that has been tried.
@@ -200,7 +200,8 @@ pub fn best_plan(words: [Word], rules: Rules, most_columns: Int) -> List<Break> 
       continue
     }
 
-    if search.settle(spot, words, rules) { furthest = spot.start }
+    is_reached = search.settle(spot, words, rules)
+    if is_reached and spot.start.word > furthest.word { furthest = spot.start }
   }
 
   search.prune(end, words, rules)

@@ -146,7 +146,7 @@ fn check_against_model(case: model.Case, most_columns: Int) -> Text {
 
 test "finds the best layout that the model does, and fails only if it has none" {
   set_time_limit(120s)
-  mix = each(model.mixes + [model.narrowing])
+  mix = each(model.mixes)
   var outcomes = Map<Text, Int>()
   for seed in 0..6000 {
     outcomes.increment(check_against_model(model.random_case(seed, mix), 1 + seed % 5))
