@@ -5,6 +5,11 @@ column-width 130
 column-lines 11
 space 1.6
 
+# Narrower columns, which are off here. They're only used from need, unless it's done freely.
+# narrow-widths 125 120 115
+# width-step 5
+# narrow-freely
+
 # Each letter's width, and for those that may widen, the widest that it may be.
 letter א 3.6
 letter ב 3.3

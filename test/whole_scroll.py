@@ -13,6 +13,7 @@ FREQUENCY = [27, 16, 2, 7, 28, 31, 2, 7, 2, 32, 12, 22, 25, 14, 2, 11, 5, 4, 5, 
 WIDTH = {letter: Decimal("1.6" if letter in "וזינ" else "3.35") for letter in ALPHABET}
 WIDEST = {letter: Decimal(8) if letter in "דהלרת" else WIDTH[letter] for letter in ALPHABET}
 COLUMN, LINES, SPACE, GAP = 130, 42, Decimal("1.6"), 30
+NARROW = 125, 120, 115
 WORDS = 80_000
 UNSTRETCHED = "יה"
 
@@ -43,10 +44,10 @@ columns-per-sheet 3 to 8
 """ + "".join(f"letter {letter} {WIDTH[letter]} to {WIDEST[letter]}\n" for letter in ALPHABET)
 
 
-def run(heads, sheets, largest=None):
+def run(heads, sheets, largest=None, more=""):
     size = f"{GAP} to {largest}" if largest else GAP
     with open("rules", "w", encoding="utf-8") as file:
-        file.write(RULES + f"gap ס inside {size}\ngap ס indent {size}\n")
+        file.write(RULES + more + f"gap ס inside {size}\ngap ס indent {size}\n")
         file.write("".join(f"sheet {width}\n" for width in sheets))
     with open("text", "w", encoding="utf-8") as file:
         for at, word in enumerate(words):
@@ -61,15 +62,18 @@ def run(heads, sheets, largest=None):
 
 
 # `number` is the line's in its column, `cells` are the rest of what comes before its text, `parts`
-# are its words and blanks, and `widened` are the letters that are listed under it.
-Row = namedtuple("Row", "number cells parts widened")
+# are its words and blanks, and `widened` are the letters that are listed under it. `width` is
+# what its column's heading says.
+Row = namedtuple("Row", "number cells parts widened width")
 
 
 def read_rows(guide):
     rows = []
     for line in guide.replace("\u200f", "").splitlines():
-        if match := re.fullmatch(r" *(\d+) (.*)\| (.*)", line):
-            rows.append(Row(int(match[1]), match[2].replace(",", "").split(), match[3].split(), []))
+        if match := re.fullmatch(r"Column \d+(?:, narrowed to (\S+))?", line):
+            width = Decimal(match[1] or COLUMN)
+        elif match := re.fullmatch(r" *(\d+) (.*)\| (.*)", line):
+            rows.append(Row(int(match[1]), match[2].replace(",", "").split(), match[3].split(), [], width))
         elif match := re.fullmatch(r" +word (\d+), letter (\d+) \((.)\) from (\S+) to (\S+)", line):
             assert Decimal(match[4]) == WIDTH[match[3]], line
             rows[-1].widened.append((int(match[1]), int(match[2]), match[3], Decimal(match[5])))
@@ -92,7 +96,7 @@ def check_widths(row):
     for word, place, letter, to in row.widened:
         assert on_line[word - 1][place - 1] == letter and WIDTH[letter] < to <= WIDEST[letter]
         assert UNSTRETCHED not in on_line[word - 1]
-    assert width + widening(row) == COLUMN, parts
+    assert width + widening(row) == row.width, parts
 
 
 def check_gap(kind, between):
@@ -186,10 +190,22 @@ def check_sheets(guide, sheets):
         order, number, width, columns, spare = map(Decimal, re.match(heading, f"Sheet {text}").groups())
         assert order == at + 1 and number not in used and width == sheets[int(number) - 1]
         assert columns == text.count("\nColumn ") and (3 if order < len(printed) else 1) <= columns <= 8
-        assert spare == width - 2 * 25 - columns * COLUMN - (columns - 1) * 45 >= 0
+        at_usual_width = width - 2 * 25 - columns * COLUMN - (columns - 1) * 45
+        saved = sum(COLUMN - Decimal(each) for each in re.findall(r"narrowed to (\S+)", text))
+        assert at_usual_width >= 0 and spare == at_usual_width + saved
         used.add(number)
     numbers = [int(number) for number in re.findall(r"\nColumn (\d+)", guide)]
     assert numbers == list(range(1, len(numbers) + 1))
+
+
+def check_narrowed(rows, guide, step):
+    """Returns how many columns are narrowed."""
+    widths = [row.width for row in rows[::LINES]]
+    assert set(widths) <= {COLUMN, *NARROW}
+    assert all(abs(a - b) <= step for a, b in zip(widths, widths[1:])), widths
+    narrowed = sum(width < COLUMN for width in widths)
+    assert guide.splitlines()[1] == f"Narrowed: {narrowed} column{'s' * (narrowed > 1)}."
+    return narrowed
 
 
 # The first is too narrow for three columns, and the last could hold more than eight.
@@ -203,6 +219,26 @@ for largest in None, 45:
     assert (check_largest(rows, largest or COLUMN) > 0) == (largest is not None)
     check_notes(rows, drafted.stdout)
     check_sheets(drafted.stdout, plenty)
+
+# Narrow widths that aren't needed change nothing.
+narrow = f"narrow-widths {' '.join(map(str, NARROW))}\n"
+assert run(heads, plenty, 45, narrow).stdout == drafted.stdout
+
+# This head is too near the one before it for a column of the usual width.
+heads.add(60_840)
+assert "(word 60841," in run(heads, plenty, 45).stderr
+counts = []
+for more, step in ("", COLUMN), ("width-step 5\n", 5), ("width-step 5\nnarrow-freely\n", 5):
+    drafted = run(heads, plenty, 45, narrow + more)
+    assert drafted.returncode == 0, drafted.stderr
+    rows = read_rows(drafted.stdout)
+    check_lines(rows)
+    check_largest(rows, 45)
+    check_notes(rows, drafted.stdout)
+    check_sheets(drafted.stdout, plenty)
+    counts.append(check_narrowed(rows, drafted.stdout, step))
+assert 1 == counts[0] == counts[1] < counts[2], counts
+heads.remove(60_840)
 
 crowded = run(heads | {78_420}, plenty)
 assert crowded.returncode == 1 and crowded.stdout == "", crowded.stderr
