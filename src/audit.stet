@@ -1,10 +1,10 @@
-// What it means for a draft to keep its fixed points and gaps. It goes only by what would be on the
-// parchment, and shares no code with the search. It's for claims, and `draft.make` is proved to
-// meet it.
+// What it means for a draft to keep its fixed points, gaps and widths. It goes only by what would
+// be on the parchment, and shares no code with the search. It's for claims, and `draft.make` is
+// proved to meet it.
 import ./draft { Row }
 import ./line { WrittenWord }
 import ./passage { Word, width_of }
-import ./rules { Form, Gap, Rules }
+import ./rules { Column, Form, Gap, Rules }
 
 // What's blank between the last word of one line and the next word.
 pub spec data Interval { rest_of_line: Int, whole_lines: Int, indent: Int }
@@ -77,4 +77,20 @@ pub spec fn keeps_traditions(rows: [Row], rules: Rules) -> Bool {
   keeps_each_row(rows, rules)
     and (rows.size == 0 or not is_blank(rows[rows.size - 1]))
     and (not rules.must_end_on_last_line or rows.size % rules.column.lines == 0)
+}
+
+pub spec fn is_listed(row: Row, column: Column) -> Bool {
+  row.width <= column.width and (row.width == column.width or column.narrow_widths.has(row.width))
+}
+
+// A row has the width of the one above it, or is within the step of that if it opens a column.
+pub spec fn keeps_step(row: Row, number: Int, above: Row, column: Column) -> Bool {
+  if number % column.lines != 0 { return row.width == above.width }
+  step = column.width_step else return true
+  -step <= row.width - above.width <= step
+}
+
+pub spec fn keeps_widths(rows: [Row], column: Column) -> Bool {
+  (every row in rows { is_listed(row, column) })
+    and every number in 1..rows.size { keeps_step(rows[number], number, rows[number - 1], column) }
 }

@@ -65,3 +65,25 @@ test "the customs are checked when they're asked for" {
   claim passes_with("aaaaa/b", 2, "end-on-last-line")
     and not passes_with("aaaaa/b", 3, "end-on-last-line")
 }
+
+// Blank rows of these widths, in millimeters.
+fn ruled(widths: [Int]) -> List<Row> {
+  widths.map(width => Row {
+    line: Line { words: [], blank_after: 100 * width },
+    width: 100 * width,
+    ending: :flush,
+  })
+}
+
+spec fn widths_pass(widths: [Int], settings: Str) -> Bool {
+  keeps_widths(ruled(widths), rules_with(2, settings).column)
+}
+
+test "a column has one listed width, within the step of its neighbors'" {
+  listed = "narrow-widths 4 2"
+  claim widths_pass([2, 2, 5, 5, 4], listed) and not widths_pass([4, 4], "")
+  claim not widths_pass([3, 3], listed) and not widths_pass([5, 5, 4, 5], listed)
+  stepped = "narrow-widths 4 2\nwidth-step 2"
+  claim widths_pass([2, 2, 4, 4, 5], stepped)
+  claim not widths_pass([2, 2, 5], stepped) and not widths_pass([5, 5, 2], stepped)
+}

@@ -62,8 +62,13 @@ fn add_rows(edit rows: List<Row>, choice: Break, words: [Word], rules: Rules) {
     and layout.is_line(choice, words, rules)
   proved require layout.may_start(words[choice.start.word], rows.size, rules)
   proved require layout.stays_in_column(choice, rows.size, rules.column.lines)
+  proved require audit.keeps_widths(rows, rules.column) and may_add_width(rows, choice.width, rules)
+  claim audit.keeps_widths(rows, rules.column) and rows.last()?.width == choice.width
   claim is_ready_for(rows, choice.next_start(), words, rules)
   claim rows.size == old rows.size + layout.height(choice)
+  claim rank(rows, rules).0
+    == rank(old rows, rules).0
+      + if old rows.size % rules.column.lines == 0 { choice.cost.narrowed } else { 0 }
   claim rank(rows, rules).1 == rank(old rows, rules).1 + choice.cost.fallbacks
   claim rank(rows, rules).2 == rank(old rows, rules).2 + choice.cost.unevenness
 
@@ -84,6 +89,8 @@ fn add_rows(edit rows: List<Row>, choice: Break, words: [Word], rules: Rules) {
     invariant every at in with_words.size..rows.size { audit.is_blank(rows[at]) }
     invariant rank(rows, rules).1 == rank(with_words, rules).1
       and rank(rows, rules).2 == rank(with_words, rules).2
+    invariant narrowed_columns(rows, rules) == narrowed_columns(with_words, rules)
+    invariant audit.keeps_widths(rows, rules.column) and rows.last()?.width == choice.width
     invariant is_right_so_far(rows, words[..choice.end], rules)
 
     prove rows.size % rules.column.lines == old rows.size % rules.column.lines + 1 + done
@@ -98,14 +105,19 @@ fn write_rows(plan: [Break], words: [Word], rules: Rules) -> List<Row> {
   proved require waives_no_head(words) and layout.is_layout(plan, words, rules)
   claim words_in(result) == words
   claim every row in result { line.is_well_written(row.line, row.width, rules) }
-  claim audit.keeps_traditions(result, rules)
+  claim audit.keeps_traditions(result, rules) and audit.keeps_widths(result, rules.column)
   claim rank(result, rules) == layout.rank(plan, rules)
 
   var rows = List<Row>()
   spec var start = Start { word: 0 }
   for at, choice in plan {
-    invariant is_ready_for(rows, start, words, rules)
-      and rank(rows, rules) == layout.rank(plan[..at], rules)
+    invariant is_ready_for(rows, start, words, rules) and rows.size == layout.length(plan[..at])
+    invariant rank(rows, rules).0 + layout.narrowed(plan[at..], rows.size, rules.column.lines)
+      == layout.rank(plan, rules).0
+    invariant rank(rows, rules).1 == layout.rank(plan[..at], rules).1
+      and rank(rows, rules).2 == layout.rank(plan[..at], rules).2
+    invariant audit.keeps_widths(rows, rules.column)
+      and (at >= plan.size or may_add_width(rows, plan[at].width, rules))
     invariant layout.finishes(plan[at..], start, rows.size, words, rules)
 
     add_rows(edit rows, choice, words, rules)
@@ -128,6 +140,7 @@ pub fn make(words: [Word], rules: Rules) -> Draft {
   }
 
   claim if succeeds { audit.keeps_traditions(result.rows, rules) }
+  claim if succeeds { audit.keeps_widths(result.rows, rules.column) }
   claim if succeeds {
     sheets.is_grouping(result.sheets, result.rows.size.ceil_div(rules.column.lines), rules)
   }
@@ -137,6 +150,17 @@ pub fn make(words: [Word], rules: Rules) -> Draft {
     every used: List<Sheet> {
       if is_on_sheets(other, used, words, rules) {
         succeeds and rank(result.rows, rules) <= layout.rank(other, rules)
+      }
+    }
+  }
+
+  // Unless it may be done freely, no column is narrowed if some layout does without.
+  claim every other: List<Break> {
+    every used: List<Sheet> {
+      if is_on_sheets(other, used, words, rules)
+          and not rules.column.narrows_freely
+          and every choice in other { choice.width == rules.column.width } {
+        succeeds and every row in result.rows { row.width == rules.column.width }
       }
     }
   }
@@ -165,6 +189,16 @@ pub fn make(words: [Word], rules: Rules) -> Draft {
 
   plan = search.best_plan(words, rules, most_columns)
   rows = write_rows(plan, words, rules)
+  proof counts_every_narrowed_row(rows, rules)
+  prove every other: List<Break> {
+    if layout.is_layout(other, words, rules)
+        and every choice in other { choice.width == rules.column.width } {
+      layout.narrowed(other, 0, rules.column.lines) == 0
+    }
+  } by {
+    usual_widths_count_for_nothing(other, Start { word: 0 }, 0, words, rules)
+  }
+
   used = sheets.group(rows.size.ceil_div(rules.column.lines), rules)
     else panic("the search stays within the parchment")
   Draft { rows, sheets: used }

@@ -68,6 +68,25 @@ fn Search.prune(edit self, spot: Spot, words: [Word], rules: Rules) {
   proof pruning_loses_nothing(was, self, at, words, rules)
 }
 
+// Tries a line from each state of its spot, if the next line may have this width.
+fn Search.offer(edit self, line: Break, id: u32, width: Width, words: [Word], rules: Rules) {
+  spec from = slot_of(line, rules.column)
+  proved require @is_trying(from, words, rules) and rules.column.has_width(width)
+  proved require id < @candidates.size and @candidates[id] == line
+  claim @is_trying(from, words, rules) and @candidates == old @candidates
+  claim @has_followed(line, width, words, rules) and @keeps_up_with(old self, words, rules)
+
+  column = rules.column
+  proof leads_to_later_slot(line, width, words, rules)
+  if not may_lead_to(line, width, column) { return }
+  spec was = self
+  @states.edit_two(slot_of(line, column), slot_after(line, width, column), (here, next) => {
+    next.reach(here, line, id, must_end_column(line, width), column.lines)
+  })
+
+  proof offering_loses_nothing(was, self, line, width, words, rules)
+}
+
 // Tries a line from each state of its spot, with each width that may come after it.
 fn Search.try_line(edit self, line: Break, words: [Word], rules: Rules) {
   spec from = slot_of(line, rules.column)
@@ -78,11 +97,13 @@ fn Search.try_line(edit self, line: Break, words: [Word], rules: Rules) {
   id = u32(@candidates.size)
   @candidates.push(line)
   for place in 0..width_count(column) {
-    width = width_at(place, column)
-    if not may_lead_to(line, width, column) { continue }
-    @states.edit_two(slot_of(line, column), slot_after(line, width, column), (here, next) => {
-      next.reach(here, line, id, must_end_column(line, width), column.lines)
-    })
+    invariant @candidates == old @candidates + [line] and @is_trying(from, words, rules)
+    invariant @has_lost_nothing_of(old @candidates, words, rules)
+    invariant every width: Width {
+      if slots.place_of(width, column) < place { @has_followed(line, width, words, rules) }
+    }
+
+    @offer(line, id, width_at(place, column), words, rules)
   }
 }
 
@@ -156,6 +177,13 @@ fn Search.trace_back(self, length: Int, words: [Word], rules: Rules) -> List<Bre
     prove @is_reached(here, lines_above, end, rules)
     id = @states[here].way(lines_above) else panic("this state was reached")
     line = @candidates[id]
+    proof leads_to_later_slot(line, spot.width, words, rules)
+    proof slots.is_one_to_one(
+      Spot { start: line.next_start(), width: spot.width },
+      spot,
+      words,
+      rules.column,
+    )
     prove line.next_start() == spot.start
     prove (plan + [line]).reversed() == [line] + plan.reversed()
     plan.push(line)

@@ -61,3 +61,40 @@ proof fn leaves_right_gap(rows: [Row], at: Int, choice: Break, words: [Word], ru
 
   claim is_ready_for(rows, choice.next_start(), words, rules)
 }
+
+spec fn may_add_width(rows: [Row], width: Width, rules: Rules) -> Bool {
+  rules.column.has_width(width)
+    and if rows.last() is some(above) { layout.may_follow(width, above.width, rows.size, rules) }
+}
+
+proof fn counts_every_narrowed_row(rows: [Row], rules: Rules) {
+  require audit.keeps_widths(rows, rules.column)
+  claim narrowed_columns(rows, rules) >= 0
+  claim narrowed_columns(rows, rules) > 0 or every row in rows { row.width == rules.column.width }
+  decreases rows.size
+
+  if rows.size > 0 { counts_every_narrowed_row(rows[..rows.size - 1], rules) }
+}
+
+proof fn usual_widths_count_for_nothing(
+  plan: [Break],
+  start: Start,
+  lines_above: Int,
+  words: [Word],
+  rules: Rules,
+) {
+  require layout.finishes(plan, start, lines_above, words, rules)
+  require every choice in plan { choice.width == rules.column.width }
+  claim layout.narrowed(plan, lines_above, rules.column.lines) == 0
+  decreases plan.size
+
+  if plan.first() is some(first) {
+    usual_widths_count_for_nothing(
+      plan[1..],
+      first.next_start(),
+      lines_above + layout.height(first),
+      words,
+      rules,
+    )
+  }
+}

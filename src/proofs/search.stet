@@ -19,6 +19,19 @@ spec fn is_candidate(line: Break, words: [Word], rules: Rules) -> Bool {
     and rules.column.has_width(line.width)
 }
 
+proof fn leads_to_later_slot(line: Break, width: Width, words: [Word], rules: Rules) {
+  require is_candidate(line, words, rules), rules.column.has_width(width)
+
+  spec next = Spot { start: line.next_start(), width }
+  claim is_spot(next, words, rules.column)
+  claim slot_of(line, rules.column)
+    < slot(next, rules.column)
+    < last_slot(words, rules) + width_count(rules.column)
+  claim width_count(rules.column) <= slot(next, rules.column)
+
+  slots.keeps_order(Spot { start: line.start, width: line.width }, next, rules.column)
+}
+
 // The line can be written below this many, with this width after it.
 spec fn leads_to(line: Break, above: Int, width: Width, column: Column) -> Bool {
   may_lead_to(line, width, column)
@@ -92,15 +105,33 @@ spec fn Search.is_followed(
   }
 }
 
-// Nothing has been lost of what the lines that were tried lead to.
-spec fn Search.has_lost_nothing(self, words: [Word], rules: Rules) -> Bool {
+spec fn Search.has_followed(self, line: Break, width: Width, words: [Word], rules: Rules) -> Bool {
+  every above: Int { @is_followed(line, above, width, words, rules) }
+}
+
+// Nothing has been lost of what these lines lead to.
+spec fn Search.has_lost_nothing_of(self, tried: [Break], words: [Word], rules: Rules) -> Bool {
+  every line in tried {
+    every width: Width { @has_followed(line, width, words, rules) }
+  }
+}
+
+spec fn Search.has_first_states(self, rules: Rules) -> Bool {
   width_count(rules.column) <= @states.size
-    and (every at in 0..width_count(rules.column) { @states[at].cost_at(0) == Cost {} })
-    and every line in @candidates {
-      every above: Int {
-        every width: Width { @is_followed(line, above, width, words, rules) }
-      }
+    and every at in 0..width_count(rules.column) { @states[at].cost_at(0) == Cost {} }
+}
+
+spec fn Search.has_lost_nothing(self, words: [Word], rules: Rules) -> Bool {
+  @has_first_states(rules) and @has_lost_nothing_of(@candidates, words, rules)
+}
+
+// Whatever had been followed up in an earlier state of the search still has.
+spec fn Search.keeps_up_with(self, was: Search, words: [Word], rules: Rules) -> Bool {
+  every line in was.candidates {
+    every width: Width {
+      if was.has_followed(line, width, words, rules) { @has_followed(line, width, words, rules) }
     }
+  }
 }
 
 // Every line has been tried from each of these slots that has a state.
@@ -114,7 +145,7 @@ spec fn Search.has_tried_before(self, settled: Int, words: [Word], rules: Rules)
   }
 }
 
-// What holds between one start and the next.
+// What holds between one spot and the next.
 spec fn Search.is_settled_before(self, at: Int, words: [Word], rules: Rules) -> Bool {
   @is_sound(at, words, rules)
     and @has_costs_from(at)
@@ -122,12 +153,17 @@ spec fn Search.is_settled_before(self, at: Int, words: [Word], rules: Rules) -> 
     and @has_tried_before(at, words, rules)
 }
 
-// What holds while the lines from a start are being tried.
-spec fn Search.is_settling(self, at: Int, words: [Word], rules: Rules) -> Bool {
+// What holds while one line is being tried with each width after it.
+spec fn Search.is_trying(self, at: Int, words: [Word], rules: Rules) -> Bool {
   @is_sound(at + 1, words, rules)
     and @has_costs_from(at)
-    and @has_lost_nothing(words, rules)
+    and @has_first_states(rules)
     and @has_tried_before(at, words, rules)
+}
+
+// What holds between the lines from one spot.
+spec fn Search.is_settling(self, at: Int, words: [Word], rules: Rules) -> Bool {
+  @is_trying(at, words, rules) and @has_lost_nothing(words, rules)
 }
 
 spec fn is_best_length(length: Int?, ends: States, most_lines: Int) -> Bool {
@@ -179,6 +215,39 @@ proof fn pruning_loses_nothing(was: Search, now: Search, at: Int, words: [Word],
   }
 }
 
+proof fn offering_loses_nothing(
+  was: Search,
+  now: Search,
+  line: Break,
+  width: Width,
+  words: [Word],
+  rules: Rules,
+) {
+  spec from = slot_of(line, rules.column)
+  spec to = slot_after(line, width, rules.column)
+
+  require was.is_sound(from + 1, words, rules), from < to
+  require differ_only_at(was, now, to), states.is_no_dearer(now.states[to], was.states[to])
+  require every above: Int {
+    states.has_tried(
+      now.states[to],
+      was.states[from],
+      above,
+      line,
+      must_end_column(line, width),
+      rules.column.lines,
+    )
+  }
+
+  claim now.has_followed(line, width, words, rules) and now.keeps_up_with(was, words, rules)
+
+  prove every goal: Goal {
+    if was.states[to].meets(goal, rules.column.lines) {
+      now.states[to].meets(goal, rules.column.lines)
+    }
+  }
+}
+
 proof fn forgetting_loses_nothing(was: Search, now: Search, at: Int, words: [Word], rules: Rules) {
   require was.has_lost_nothing(words, rules),
     differ_only_at(was, now, at),
@@ -217,14 +286,21 @@ proof fn keeps_up(search: Search, plan: [Break], goal: Goal, words: [Word], rule
     line = plan[0]
     next = first_spot(plan[1..], words, rules)
     later = goal.after(line, rules.column.lines)
+    prove next.start == line.next_start() and rules.column.has_width(next.width)
+    leads_to_later_slot(line, next.width, words, rules)
     prove is_allowed(line.end, later.lines, words, rules)
+    prove leads_to(line, goal.lines, next.width, rules.column)
     prove every above: Int {
       if search.states[slot(spot, rules.column)].meets_at(above, goal, rules.column.lines) {
         search.states[slot(next, rules.column)].meets(later, rules.column.lines)
       }
     } by {
       prove search.candidates.has(line)
+      prove search.has_followed(line, next.width, words, rules)
       prove search.is_followed(line, above, next.width, words, rules)
+      prove (above + layout.height(line)) % rules.column.lines == later.lines % rules.column.lines
+      prove leads_to(line, above, next.width, rules.column)
+      prove is_allowed(line.end, above + layout.height(line), words, rules)
     }
 
     keeps_up(search, plan[1..], later, words, rules)
