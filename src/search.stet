@@ -97,7 +97,6 @@ fn Search.try_line(edit self, line: Break, words: [Word], rules: Rules) {
   id = u32(@candidates.size)
   @candidates.push(line)
   for place in 0..width_count(column) {
-    invariant @candidates == old @candidates + [line] and @is_trying(from, words, rules)
     invariant @has_lost_nothing_of(old @candidates, words, rules)
     invariant every width: Width {
       if slots.place_of(width, column) < place { @has_followed(line, width, words, rules) }

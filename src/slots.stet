@@ -75,11 +75,6 @@ pub fn spot_in(at: Int, words: [Word], column: Column) -> Spot? {
   Spot { start: Start { word, indent }, width: width_at(at % width_count(column), column) }
 }
 
-pub proof fn keeps_order(a: Spot, b: Spot, column: Column) {
-  require a.start.word < b.start.word
-  claim slot(a, column) < slot(b, column) and width_count(column) <= slot(b, column)
-}
-
 pub proof fn is_one_to_one(a: Spot, b: Spot, words: [Word], column: Column) {
   require is_spot(a, words, column), is_spot(b, words, column), slot(a, column) == slot(b, column)
   claim a == b

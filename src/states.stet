@@ -287,9 +287,6 @@ pub fn States.reach(
   var at = (-low).floor_mod(stride)
   while at < before.costs.size {
     invariant at >= 0 and (not ends_column or (low + at) % column_lines == 0)
-    invariant every lines: Int {
-      is_kept_or_reached(self, old self, lines, before, line, id, ends_column, column_lines)
-    }
 
     // Each state of `before` up to here has been offered, and a later offer can only be cheaper.
     invariant every above: Int {
@@ -306,12 +303,6 @@ pub fn States.reach(
       if is_cheaper(cost, @costs[target]) {
         @costs[target] = cost
         @reached_by[target] = id
-      }
-    }
-
-    prove every above: Int {
-      if lines_above < above < lines_above + stride {
-        not has_place(line, above, ends_column, column_lines)
       }
     }
 

@@ -28,8 +28,6 @@ proof fn leads_to_later_slot(line: Break, width: Width, words: [Word], rules: Ru
     < slot(next, rules.column)
     < last_slot(words, rules) + width_count(rules.column)
   claim width_count(rules.column) <= slot(next, rules.column)
-
-  slots.keeps_order(Spot { start: line.start, width: line.width }, next, rules.column)
 }
 
 // The line can be written below this many, with this width after it.
