@@ -2,7 +2,8 @@
 
 Drafts the line and column breaks for a handwritten scroll, from your own letter widths, your
 tradition's fixed points and the parchment that you have. It weighs the whole passage at once, and
-a whole Torah takes under a second. The result is a draft for you to review.
+a whole Torah takes under a second, or about one if columns may be narrowed. The result is a draft
+for you to review.
 
     stet build -o tmp/scribe
     tmp/scribe examples/rules.txt examples/genesis.txt
@@ -58,7 +59,7 @@ millimeters, with up to two decimal places.
 
 | Setting | Meaning |
 |-|-|
-| `column-width 130`, `column-lines 42` | The size of every column. |
+| `column-width 130`, `column-lines 42` | The usual width of a column, and the lines in every one. |
 | `space 1.6` | The space between two words. |
 | `letter א 3.6` | A letter that never widens. |
 | `letter ה 3.3 to 7` | A letter that may widen, up to 7 mm in all. |
@@ -70,6 +71,9 @@ The rest are optional.
 
 | Setting | Meaning |
 |-|-|
+| `narrow-widths 125 120 115` | One to six other widths that a column may have, each below `column-width`. |
+| `width-step 5` | The most that two neighboring columns may differ by, even across sheets. It may be 0. |
+| `narrow-freely` | Columns may be narrowed for better writing, and not only from need. |
 | `unstretched אלהים` | Nothing widens in a word that contains this. |
 | `columns-begin-with ו` | Each column but the first begins with this letter, or with a `{head}`. |
 | `end-on-last-line` | The text ends on a column's last line. |
@@ -81,12 +85,22 @@ The rest are optional.
 
 You choose the gaps' names. To give a gap several forms, list them in the order `inside`,
 `line-end`, and then `indent` or `blank-lines`. A later form is a fallback, which is used only where
-the line has no room for the earlier ones. Directly before a `{head}`, `inside` never has room. The
-layout has as few fallbacks as possible, and then the least sum of the squares of its lines'
-widening.
+the line has no room for the earlier ones. Directly before a `{head}`, `inside` never has room.
 
 On a line that has to reach the edge, the gaps share the spare room, and its letters are widened
 only once every gap on it is at its largest.
+
+Every line of a column has that column's width, but letters, spaces and gaps don't shrink with it.
+The guide heads a narrowed column `Column 2, narrowed to 120.00`, and counts them on its second
+line. A sheet holds as many columns as it would at the usual width. Without `narrow-widths`, the
+other two settings do nothing.
+
+The layout is chosen by these, in order:
+1. The fewest narrowed columns, unless you say `narrow-freely`.
+2. The fewest fallbacks.
+3. The least unevenness. Each line with words adds the square of its widening, and the square of how
+   much narrower than usual its column is.
+4. The fewest lines.
 
 ## What's proved, and what's tested
 These are proved, for any two files that are accepted:
@@ -96,7 +110,9 @@ These are proved, for any two files that are accepted:
 - Each letter has the width and the limit that you gave it. No letter is squeezed or widened past
   its limit, and none is widened in an `unstretched` word.
 - The lines hold the passage's words whole, once each and in order.
-- No line runs past the column, and its letters and blanks add up to exactly the column's width.
+- Every column has one width, which you listed. None is wider than usual, and no two neighbors
+  differ by more than your step.
+- No line runs past its column, and its letters and blanks add up to exactly that column's width.
   Ordinary spaces keep their width, and a line is only short or indented at a gap, or short at the
   end of the text.
 - Every gap has a form that you allow, and is no smaller or larger than you allow. A fallback is only
@@ -104,10 +120,11 @@ These are proved, for any two files that are accepted:
 - No letter is widened on a line while an `inside` gap or an indent on it could still grow.
 - Every head opens a column, no column opens with a blank line, and the customs that you ask for are
   kept.
-- Every column is on a sheet that's wide enough, with a number of columns that you allow, and no
-  sheet is used twice.
-- You're refused only if no layout fits on your sheets in any order. No layout that fits has fewer
-  fallbacks than the draft, or as few and is more even, or is as good and shorter.
+- Every column is on a sheet that would be wide enough at the usual width, with a number of columns
+  that you allow, and no sheet is used twice.
+- You're refused only if no layout with your widths and step fits on your sheets in any order. No
+  layout that fits is better than the draft, by the four points above. So unless you say
+  `narrow-freely`, no column is narrowed if some layout fits without.
 - A layout that's found can always be written out and put on the sheets, and nothing is printed as a
   guide unless there's a draft.
 
@@ -130,4 +147,4 @@ These are only tested:
 - That a line's widening is shared in proportion to the allowances, that its gaps share their room
   equally or stay at their least size if it ends short, and that sheets are taken in your order.
 - Printing the guide. One test measures the printed guide for 80,000 words from scratch, along with
-  its figures, its tightest and loosest lines and its sheets.
+  its figures, its tightest and loosest lines, its narrowed columns and its sheets' spare room.
