@@ -16,7 +16,7 @@ None.
 
 ## Other rules
 - Spaces between words never stretch, and no tradition's gaps are built in.
-- Every line has its column's width, including blank lines and the last column's. Filling a line and room for a gap's form go by that width. Letters, spaces and gap sizes don't shrink with it.
+- Blank lines and the last column's lines have their column's width too. Filling a line and room for a gap's form both go by that width.
 - The order in which the narrow widths are listed makes no difference, even between layouts that are equally good.
 - On a line that has to reach the edge, the gaps share the spare room equally. One that reaches its largest size stops there, and the others go on. The letters take what's left once they've all stopped, and if they can't, the line can't be written.
 - On a line that ends at a gap or ends the text, nothing is widened, and earlier gaps stay at their least size.
@@ -31,9 +31,8 @@ None.
 - Until a head's turn comes, a gap before it may be written either inside the line or as it would be before a head. So a gap or line is only named if it fails both ways, and if only `inside` works, the head is named.
 - Lines and gaps are judged at the first word that can't be written. The last gap before it is named if it has no room, or if some other form or size of that gap would let the whole section after it be written. For that, the section is tried alone from the top of a column. Otherwise the line is named.
 - A gap that can end its line isn't said to have no room just because the next word is too wide for a narrowed column. Its section decides whether the gap or the line is named.
-- The best layout has the fewest narrowed columns (unless `narrow-freely`), then the fewest fallbacks, then the least unevenness, and then the fewest lines. Each line with words adds to the unevenness the squares of its widening and of how much narrower than usual its column is.
 - A worse layout is chosen if the best one needs more parchment than there is, even if that narrows a column.
-- A sheet holds as many columns as it would at the usual width, however narrow they are. Its "to spare" goes by their real widths.
+- A sheet's "to spare" goes by its columns' real widths.
 - A sheet that's too narrow for the fewest columns is passed over, but may be the last sheet once the others run out. Every sheet is taken to be tall enough.
 - A comment stops at any kind of line ending, including a lone CR and Unicode's line and paragraph separators.
 - A letter with a mark on it, such as a dotted letter, is measured as a letter of its own. `#` and `{` can't be letters, even with a mark. Invisible direction marks and byte-order marks aren't letters, and are ignored in both files.
