@@ -1,7 +1,7 @@
 # Notes
 
 ## Open questions about the spec
-None.
+- With `widen-by`, the letters that the ticket says to pick may not be able to hold the line's widening. With `widen-by 5`, 9 mm goes to one letter, which may only have 4 mm to give. That would break rule 2, and another line break would break rule 10. So the letters before them are picked too, one at a time, until they can hold it, and `last N` counts them all. Is that what you want on such a line?
 
 ## Rules that must always hold
 1. Every letter of my text is in the draft exactly once and in its order, and no word is split.
@@ -13,6 +13,7 @@ None.
 7. I'm never refused when a layout exists with my widths, and none is better than the one I get. So unless I say `narrow-freely`, no column is narrowed if I could do without.
 8. No gap is smaller or larger than I allow, and no letter is widened on a line while a gap on it could still grow.
 9. Every column has one width, which I listed, and no two neighbors differ by more than my step. Every other rule holds in a narrowed column too.
+10. `widen-by` changes only which letters take a line's widening. The line breaks, gaps, columns, sheets, each line's "widen" and any refusal are the same as without it.
 
 ## Other rules
 - Spaces between words never stretch, and no tradition's gaps are built in.
@@ -21,7 +22,8 @@ None.
 - On a line that has to reach the edge, the gaps share the spare room equally. One that reaches its largest size stops there, and the others go on. The letters take what's left once they've all stopped, and if they can't, the line can't be written.
 - On a line that ends at a gap or ends the text, nothing is widened, and earlier gaps stay at their least size.
 - Whether a line has room for a form is judged with no letter widened, and that gap and any earlier one at their least sizes. So a largest size never lets a fallback in. A fallback is never used just to make room for the next gap, or to keep a custom.
-- A line's widening is shared among its letters in proportion to their allowances.
+- A line's widening is shared in proportion to the allowances, among all its letters, or with `widen-by` among the picked ones.
+- With `widen-by`, a letter with no allowance, or in an `unstretched` word, is passed over and isn't counted. A picked letter whose part rounds to nothing still counts in `last N` and "share", but `--letters` doesn't list it.
 - "Tightest" and "loosest" go by millimeters of the letters' widening alone, among the full lines that have no gap or are widened. A line with a gap that needs no widening has no figures or marks. Each column marks its own, with all ties, unless they're all alike. The summary gives the whole draft's.
 - Blank lines may end a column but never open one, where they'd look like margin. A head may be indented by a gap before it.
 - A gap's largest size may equal its least. One that's below it, or on `line-end` or `blank-lines`, is a mistake in the rules file.
