@@ -16,6 +16,7 @@ table Setting    | word: Str            | usage: Str                 | may_repea
   space          | "space"              | "MM"                       | false
   letter         | "letter"             | "LETTER MM [to MM]"        | true
   unstretched    | "unstretched"        | "WORD"                     | true
+  widen_by       | "widen-by"           | "MM"                       | false
   gap            | "gap"                | "NAME inside|indent MM [to MM], NAME line-end MM, or NAME blank-lines COUNT" | true
   opening_letter | "columns-begin-with" | "LETTER"                   | false
   ending         | "end-on-last-line"   | "nothing"                  | false
@@ -38,6 +39,7 @@ type Reader {
   space: Width? = none,
   letters: Map<Text, Letter> = Map(),
   unstretched: List<Text> = [],
+  widen_by: Width? = none,
   gaps: Map<Text, Gap> = Map(),
   opening_letter: Text? = none,
   sheets: List<Width> = [],
@@ -154,6 +156,7 @@ fn Reader.read_line(edit self, line: source.Line, earlier: ProofOnly<List<source
     (:letter, [text, width, "to", widest]) =>
       @add_letter(text, read_width(width), read_width(widest))
     (:unstretched, [word]) => @unstretched.push(word)
+    (:widen_by, [width]) => @widen_by = read_width(width)
     (:gap, [name, "inside", least]) => @add_form(name, :inside(read_size(least)))
     (:gap, [name, "inside", least, "to", largest]) =>
       @add_form(name, :inside(read_size(least, largest)))
@@ -216,6 +219,7 @@ fn Reader.finish(self) -> Rules {
     space: @space else fail missing(:space),
     letters: @letters,
     unstretched: @unstretched,
+    widen_by: @widen_by,
     gaps: @gaps,
     opening_letter: @opening_letter,
     must_end_on_last_line: @seen.has(:ending),

@@ -17,6 +17,7 @@ test "reads every setting" {
     letter ו 1.25
     letter ה 3 to 7.5
     unstretched הוה
+    widen-by 2.25
     gap פ line-end 27
     gap פ blank-lines 1
     gap ס inside 27 to 40.5
@@ -40,6 +41,7 @@ test "reads every setting" {
       ("ה", Letter { text: "ה", width: 300, allowance: 450 }),
     ]),
     unstretched: ["הוה"],
+    widen_by: 225,
     gaps: Map.of_pairs([
       ("פ", Gap { name: "פ", forms: [:line_end(2700), :blank_lines(1)] }),
       (
@@ -133,6 +135,15 @@ test "the step may be 0, and neither it nor narrow-freely needs any narrow width
 test "each setting for narrowing may be given once" {
   line = each("narrow-widths 5", "width-step 5", "narrow-freely")
   expect complaint("{line}\n{line}") == "2: {line.cut(' ').0} is already set"
+}
+
+test "widen-by is optional, is above 0, and may be given once, anywhere" {
+  expect read(required).widen_by is none
+  expect read("widen-by 0.01\n{required}").widen_by == 1
+  expect complaint("widen-by {each("0", "0.00")}") == "1: this width can't be 0"
+  expect complaint("widen-by -2").starts_with("1: '-2' isn't millimeters")
+  expect complaint("widen-by {each("", "2 3")}") == "1: widen-by takes MM"
+  expect complaint("widen-by 2\nwiden-by 2") == "2: widen-by is already set"
 }
 
 test "a gap's forms go from the most demanding to the least" {

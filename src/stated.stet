@@ -127,6 +127,7 @@ pub spec fn is_stated_by(rules: Rules, lines: [Line]) -> Bool {
     and is_length(given(lines, "space"), rules.space)
     and are_letters(given(lines, "letter"), rules.letters)
     and are_names(given(lines, "unstretched"), rules.unstretched)
+    and is_optional_length(given(lines, "widen-by"), rules.widen_by)
     and are_gaps(given(lines, "gap"), rules.gaps)
     and is_optional(given(lines, "columns-begin-with"), rules.opening_letter)
     and (given(lines, "end-on-last-line").size > 0) == rules.must_end_on_last_line

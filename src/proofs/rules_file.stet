@@ -16,6 +16,7 @@ spec fn Reader.has_read(self, lines: [source.Line]) -> Bool {
     and (if @space is some(width) { stated.is_length(stated.given(lines, "space"), width) })
     and stated.are_letters(stated.given(lines, "letter"), @letters)
     and stated.are_names(stated.given(lines, "unstretched"), @unstretched)
+    and stated.is_optional_length(stated.given(lines, "widen-by"), @widen_by)
     and stated.are_gaps(stated.given(lines, "gap"), @gaps)
     and stated.is_optional(stated.given(lines, "columns-begin-with"), @opening_letter)
     and stated.are_sheets(stated.given(lines, "sheet"), @sheets)
