@@ -101,7 +101,7 @@ fn column_text(rows: [Row], shows_letters: Bool) -> Text {
     if least != most and looseness(row) == most { notes.push("loosest") }
     widening = row.line.widening()
     amount = if widening > 0 or looseness(row) == 0 { length.show(widening) } else { "" }
-    share = if widening > 0 { percent(widening, row.line.allowance()) } else { "" }
+    share = if widening > 0 { percent(widening, row.line.picked_allowance()) } else { "" }
     cells.push(["{at + 1}", amount, share, notes.join(", "), "|"])
   }
 

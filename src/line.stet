@@ -3,12 +3,14 @@ part proofs/line
 
 import ./length { Length }
 import ./passage { Word, allowance_of, width_of }
+import ./picking
 import ./rules { GapSize, Rules, Width }
 
 pub type WrittenWord {
   pub readonly word: Word,
   pub readonly blank_before: Int,    // a space, a gap, or 0 at the start of a line
   pub readonly widening: List<Int>,  // for each letter
+  first_picked: Size,                // where the letters that share the line's widening begin
 }
   // No letter is ever squeezed or widened past its limit, which is 0 unless it may widen.
   claim @widening.size == @word.letters.size
@@ -17,7 +19,14 @@ pub type WrittenWord {
 pub data Line { words: List<WrittenWord>, blank_after: Int }
 
 pub fn Line.widening(self) -> Int { @words.sum(written => written.widening.sum()) }
-pub fn Line.allowance(self) -> Int { @words.sum(written => written.word.allowance()) }
+
+pub fn Line.picked_count(self) -> Int {
+  @words.sum(written => picking.count_from(written.first_picked, written.word))
+}
+
+pub fn Line.picked_allowance(self) -> Int {
+  @words.sum(written => picking.allowance_from(written.first_picked, written.word))
+}
 
 // What a ruler would show, from the line's first blank to its last.
 spec fn measured_width(line: Line) -> Int {
@@ -158,14 +167,16 @@ fn share_equally(total: Length, limits: [Int]) -> List<Int> {
   parts
 }
 
-// Every letter that may widen takes the same fraction of its allowance.
-fn widen(word: Word, blank_before: Int, extra: Length) -> WrittenWord {
-  proved require 0 <= extra <= word.letters.sum(letter => letter.allowance)
+// Every picked letter takes the same fraction of its allowance.
+fn widen(word: Word, blank_before: Int, first_picked: Size, extra: Length) -> WrittenWord {
+  proved require first_picked <= word.letters.size
+  proved require 0 <= extra <= word.letters[first_picked..].sum(letter => letter.allowance)
   claim result.word == word and result.blank_before == blank_before
   claim result.widening.sum() == extra
 
-  allowances: List<Int> = word.letters.map(letter => Int(letter.allowance))
-  WrittenWord { word, blank_before, widening: share(extra, allowances) }
+  var allowances: List<Int> = List.filled(first_picked, 0)
+  for letter in word.letters[first_picked..] { allowances.push(letter.allowance) }
+  WrittenWord { word, blank_before, widening: share(extra, allowances), first_picked }
 }
 
 // The sizes that the blank after this word may have. It's none if the next word can't share its
@@ -183,7 +194,7 @@ fn size_after(word: Word, rules: Rules) -> GapSize? {
 //
 // The line begins with a gap if it has an `indent`. If it has a `tail`, it ends with a blank of at
 // least that, which takes all the spare room. Otherwise the gaps take what they can, and the
-// letters the rest.
+// picked letters the rest.
 pub fn write(words: [Word], indent: GapSize?, tail: Length?, width: Width, rules: Rules) -> Line? {
   claim if words.size > 0 {
     (result is not none) == can_write(words, indent, tail, width, rules)
@@ -250,7 +261,10 @@ pub fn write(words: [Word], indent: GapSize?, tail: Length?, width: Width, rules
   if for_letters > allowances.sum() { return none }
 
   gap_extras = share_equally(for_gaps, growths)
-  word_extras = share(for_letters, allowances)
+  firsts = picking.first_picked(words, for_letters, rules.widen_by)
+  picked_allowances =
+    List.filled_by(words.size, at => picking.allowance_from(firsts[at], words[at]))
+  word_extras = share(for_letters, picked_allowances)
   var written = List<WrittenWord>()
   for at, word in words {
     invariant every done, each in written { each.blank_before == blanks[done] + gap_extras[done] }
@@ -261,7 +275,7 @@ pub fn write(words: [Word], indent: GapSize?, tail: Length?, width: Width, rules
         + words[..at].sum(each => width_of(each))
         + word_extras[..at].sum()
 
-    written.push(widen(word, blanks[at] + gap_extras[at], word_extras[at]))
+    written.push(widen(word, blanks[at] + gap_extras[at], firsts[at], word_extras[at]))
   }
 
   Line { words: written, blank_after: (tail else 0) + for_tail }
