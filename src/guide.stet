@@ -90,16 +90,17 @@ fn letter_details(line: Line) -> Text {
   text
 }
 
-fn column_text(rows: [Row], shows_letters: Bool) -> Text {
+fn column_text(rows: [Row], rules: Rules, shows_letters: Bool) -> Text {
   widenings = rows.filter_map(row => looseness(row))
   least = widenings.min()
   most = widenings.max()
   var cells: List<List<Text>> = [["line", "widen", "share", "notes", "|"]]
   for at, row in rows {
+    widening = row.line.widening()
     var notes = fixed_point_notes(row)
+    if widening > 0 and rules.widen_by is not none { notes.push("last {row.line.picked_count()}") }
     if least != most and looseness(row) == least { notes.push("tightest") }
     if least != most and looseness(row) == most { notes.push("loosest") }
-    widening = row.line.widening()
     amount = if widening > 0 or looseness(row) == 0 { length.show(widening) } else { "" }
     share = if widening > 0 { percent(widening, row.line.picked_allowance()) } else { "" }
     cells.push(["{at + 1}", amount, share, notes.join(", "), "|"])
@@ -174,7 +175,7 @@ pub fn text(draft: Draft, rules: Rules, shows_letters: Bool = false) -> Text {
       rows = draft.rows[column * lines..].first_items(lines)
       heading = column_heading(column + 1, widths[column], rules)
       column += 1
-      guide.add("\n{heading}\n{column_text(rows, shows_letters)}")
+      guide.add("\n{heading}\n{column_text(rows, rules, shows_letters)}")
     }
   }
 
