@@ -43,6 +43,9 @@ letter ת 3.3 to 7
 unstretched אלהים
 unstretched יהוה
 
+# Widen only a line's last few letters, by about this much each. It's off here.
+# widen-by 2
+
 # An open section, a closed one, and the break between books. Nine letters are 30 mm.
 gap פ line-end 30
 gap פ blank-lines 1

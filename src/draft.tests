@@ -1,6 +1,7 @@
 import ./fixtures { small_rules, words_of }
 import ./model
 import ./passage
+import ./refusal
 import ./rules_file
 
 test "a draft has its rows and the sheets for them" {
@@ -25,5 +26,33 @@ test "every layout that's found can be written" {
 
     written = draft.rows.flat_map(row => row.line.words.map(each => each.word.text()))
     expect written == case.words.map(word => word.text)
+  }
+}
+
+// The refusal, or all of the draft except which letters take each line's widening.
+fn outline(text: Str, settings: Str) -> Text {
+  rules = rules_file.read(settings) catch e { panic("{e.message}") }
+  words = words_of(text, rules)
+  draft = make(words, rules) catch no_plan {
+    return refusal.diagnose(no_plan, words, rules).message(words, rules)
+  }
+
+  rows = draft.rows.map(row => {
+    written = row.line.words.map(each => (each.blank_before, each.word.text()))
+    "{written} {row.line.blank_after} {row.line.widening()} {row.width} {row.ending}"
+  })
+
+  "{rows} {draft.sheets}"
+}
+
+test "widen-by changes only which letters are widened" {
+  set_time_limit(120s)
+  mix = each(model.mixes)
+  for seed in 0..1000 {
+    case = model.random_case(seed, mix)
+    usual = outline(case.text_file(), case.rules_file())
+    for per_letter in ["0.01", "1", "100"] {
+      expect outline(case.text_file(), "{case.rules_file()}\nwiden-by {per_letter}") == usual
+    }
   }
 }

@@ -152,7 +152,20 @@ def gap_note(kind, is_inside, next_row):
     return ["{פ}", "line-end"] if words_on(next_row) else ["{פ}", "blank-lines", "(fallback)"]
 
 
-def check_notes(rows, guide):
+def pick(row, widen_by):
+    """The letters that should share a line's widening, each as (word, place, allowance)."""
+    letters = [
+        (word, place, WIDEST[letter] - WIDTH[letter])
+        for word, text in enumerate(words_on(row), 1) if UNSTRETCHED not in text
+        for place, letter in enumerate(text, 1) if WIDEST[letter] > WIDTH[letter]
+    ]
+    count = max(int(widening(row) // widen_by), 1) if widen_by else len(letters)
+    while sum(allowance for _, _, allowance in letters[-count:]) < widening(row):
+        count += 1
+    return letters[-count:]
+
+
+def check_notes(rows, guide, widen_by=None):
     """Works out the figures and notes beside each line, and the summary, from the lines alone."""
     at, notes, full = 0, [], {}
     for index, row in enumerate(rows):
@@ -169,9 +182,12 @@ def check_notes(rows, guide):
         column = [full[each] for each in range(top, top + LINES) if each in full]
         figures = [f"{full[index]:.2f}"] if index in full else []
         if row.widened:
-            letters = "".join(word for word in words_on(row) if UNSTRETCHED not in word)
-            share = 100 * full[index] / sum(WIDEST[letter] - WIDTH[letter] for letter in letters)
+            picked = pick(row, widen_by)
+            share = 100 * full[index] / sum(allowance for _, _, allowance in picked)
             figures.append(f"{share.quantize(1, ROUND_HALF_UP)}%")
+            if widen_by:
+                assert [each[:2] for each in row.widened] == [each[:2] for each in picked], row
+                notes[index] += ["last", str(len(picked))]
         marks = {min(column): ["tightest"], max(column): ["loosest"]} if len(set(column)) > 1 else {}
         assert row.cells == figures + notes[index] + marks.get(full.get(index), []), row
 
@@ -219,6 +235,17 @@ for largest in None, 45:
     assert (check_largest(rows, largest or COLUMN) > 0) == (largest is not None)
     check_notes(rows, drafted.stdout)
     check_sheets(drafted.stdout, plenty)
+
+# Only the widened letters change. A letter may gain 4.65, so at 5 more have to be picked.
+for widen_by in 2, 5:
+    few = run(heads, plenty, 45, f"widen-by {widen_by}\n")
+    assert few.returncode == 0, few.stderr
+    few_rows = read_rows(few.stdout)
+    check_lines(few_rows)
+    check_notes(few_rows, few.stdout, widen_by)
+    assert [(row.parts, widening(row)) for row in few_rows] == [(row.parts, widening(row)) for row in rows]
+    headings = r"\n(?:Sheet|Column) .*"
+    assert re.findall(headings, few.stdout) == re.findall(headings, drafted.stdout)
 
 # Narrow widths that aren't needed change nothing.
 narrow = f"narrow-widths {' '.join(map(str, NARROW))}\n"
