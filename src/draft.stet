@@ -73,6 +73,8 @@ fn add_rows(edit rows: List<Row>, choice: Break, words: [Word], rules: Rules) {
   claim rank(rows, rules).2 == rank(old rows, rules).2 + choice.cost.unevenness
 
   held = words[choice.start.word..choice.end]
+  prove held.size > 0
+    and line.can_write(held, choice.start.indent, choice.ending.tail(), choice.width, rules)
   written = line.write(held, choice.start.indent, choice.ending.tail(), choice.width, rules)
     else panic("the search only chooses lines that can be written")
   row = Row { line: written, width: choice.width, ending: choice.ending }

@@ -16,6 +16,10 @@ pub type WrittenWord {
   claim @widening.size == @word.letters.size
   claim every at, extra in @widening { 0 <= extra <= @word.letters[at].allowance }
 
+  // The letters that aren't picked keep their usual width.
+  claim @first_picked <= @word.letters.size
+  claim every at, extra in @widening { at >= @first_picked or extra == 0 }
+
 pub data Line { words: List<WrittenWord>, blank_after: Int }
 
 pub fn Line.widening(self) -> Int { @words.sum(written => written.widening.sum()) }
@@ -43,10 +47,19 @@ spec fn is_right_blank(blank: Int, before: Word, is_widened: Bool, rules: Rules)
   any form in gap.forms { form is :inside(size) and size.allows(blank, is_widened) }
 }
 
+spec fn is_rightly_picked(line: Line, rules: Rules) -> Bool {
+  firsts = line.words.map(written => written.first_picked)
+  words = line.words.map(written => written.word)
+  picking.is_right_pick(firsts, words, widening_of(line), rules.widen_by)
+}
+
 pub spec fn is_well_written(line: Line, width: Width, rules: Rules) -> Bool {
-  measured_width(line) == width and line.blank_after >= 0 and every at in 1..line.words.size {
-    is_right_blank(line.words[at].blank_before, line.words[at - 1].word, line.is_widened(), rules)
-  }
+  measured_width(line) == width
+    and line.blank_after >= 0
+    and is_rightly_picked(line, rules)
+    and every at in 1..line.words.size {
+      is_right_blank(line.words[at].blank_before, line.words[at - 1].word, line.is_widened(), rules)
+    }
 }
 
 // The least blank between this word and the next on one line. It's 0 if they can't share one.
@@ -167,12 +180,31 @@ fn share_equally(total: Length, limits: [Int]) -> List<Int> {
   parts
 }
 
+// Divides a line's widening in proportion to what each word's picked letters may gain.
+fn share_among_words(widening: Length, firsts: [Size], words: [Word]) -> List<Int> {
+  proved require picking.can_hold(firsts, words, widening)
+  claim result.size == words.size and result.sum() == widening
+  claim every at, extra in result {
+    0 <= extra <= words[at].letters[firsts[at]..].sum(letter => letter.allowance)
+  }
+
+  var allowances = List<Int>()
+  for at, word in words {
+    invariant picking.are_allowances(allowances, firsts[..at], words[..at])
+
+    allowances.push(picking.allowance_from(firsts[at], word))
+  }
+
+  proof picking.allowances_add_up(allowances, firsts, words)
+  share(widening, allowances)
+}
+
 // Every picked letter takes the same fraction of its allowance.
 fn widen(word: Word, blank_before: Int, first_picked: Size, extra: Length) -> WrittenWord {
   proved require first_picked <= word.letters.size
   proved require 0 <= extra <= word.letters[first_picked..].sum(letter => letter.allowance)
   claim result.word == word and result.blank_before == blank_before
-  claim result.widening.sum() == extra
+  claim result.first_picked == first_picked and result.widening.sum() == extra
 
   var allowances: List<Int> = List.filled(first_picked, 0)
   for letter in word.letters[first_picked..] { allowances.push(letter.allowance) }
@@ -261,13 +293,16 @@ pub fn write(words: [Word], indent: GapSize?, tail: Length?, width: Width, rules
   if for_letters > allowances.sum() { return none }
 
   gap_extras = share_equally(for_gaps, growths)
+  prove every at in 1..words.size {
+    is_right_blank(blanks[at] + gap_extras[at], words[at - 1], for_letters > 0, rules)
+  }
+
   firsts = picking.first_picked(words, for_letters, rules.widen_by)
-  picked_allowances =
-    List.filled_by(words.size, at => picking.allowance_from(firsts[at], words[at]))
-  word_extras = share(for_letters, picked_allowances)
+  word_extras = share_among_words(for_letters, firsts, words)
   var written = List<WrittenWord>()
   for at, word in words {
     invariant every done, each in written { each.blank_before == blanks[done] + gap_extras[done] }
+    invariant written.map(each => each.first_picked) == firsts[..at]
     invariant written.sum(each => each.widening.sum()) == word_extras[..at].sum()
     invariant written.sum(each => measured_word(each))
       == blanks[..at].sum()
@@ -276,6 +311,11 @@ pub fn write(words: [Word], indent: GapSize?, tail: Length?, width: Width, rules
         + word_extras[..at].sum()
 
     written.push(widen(word, blanks[at] + gap_extras[at], firsts[at], word_extras[at]))
+  }
+
+  prove written.sum(each => each.widening.sum()) == for_letters
+  prove every at in 1..written.size {
+    is_right_blank(written[at].blank_before, written[at - 1].word, for_letters > 0, rules)
   }
 
   Line { words: written, blank_after: (tail else 0) + for_tail }
