@@ -105,7 +105,8 @@ pub fn diagnose(no_plan: NoPlan, words: [Word], rules: Rules) -> Refusal {
     return :too_wide(at)
   }
 
-  any_step = Rules { ..rules, column: Column { ..rules.column, width_step: none } }
+  // Which letters are widened has no bearing on a refusal.
+  any_step = Rules { ..rules, column: Column { ..rules.column, width_step: none }, widen_by: none }
   free_ending = Rules { ..any_step, must_end_on_last_line: false }
   no_customs = Rules { ..free_ending, opening_letter: none }
   headless = waive_heads_from(0, words)
