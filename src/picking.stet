@@ -71,6 +71,8 @@ pub fn first_picked(words: [Word], widening: Length, widen_by: Width?) -> List<S
     invariant every done, first in firsts { first <= words[done].letters.size }
     invariant is_tally(run, count, allowance, widening, per_letter)
     invariant is_enough(run, widening, per_letter) or every first in firsts { first == 0 }
+
+    // Nothing is picked in a word until all of the next one is.
     invariant every done in at + 1..words.size {
       firsts[done] == 0 or firsts[done - 1] == words[done - 1].letters.size
     }
@@ -94,6 +96,7 @@ pub fn first_picked(words: [Word], widening: Length, widen_by: Width?) -> List<S
     firsts[at] = first
   }
 
+  // A pick that still isn't enough is the whole line, which can hold the widening.
   proof whole_line_holds_all(firsts, words)
   firsts
 }
