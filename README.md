@@ -75,6 +75,7 @@ The rest are optional.
 | `width-step 5` | The most that two neighboring columns may differ by, even across sheets. It may be 0. |
 | `narrow-freely` | Columns may be narrowed for better writing, and not only from need. |
 | `unstretched אלהים` | Nothing widens in a word that contains this. |
+| `widen-by 2` | Only a line's last few letters widen, by about this much each. It's above 0. |
 | `columns-begin-with ו` | Each column but the first begins with this letter, or with a `{head}`. |
 | `end-on-last-line` | The text ends on a column's last line. |
 | `gap ס inside 30` | At least 30 mm is left between two words of one line. |
@@ -89,6 +90,11 @@ the line has no room for the earlier ones. Directly before a `{head}`, `inside` 
 
 On a line that has to reach the edge, the gaps share the spare room, and its letters are widened
 only once every gap on it is at its largest.
+
+With `widen-by 2`, a line's widening is divided by 2 mm and rounded down, and that many of its last
+letters that may widen are picked to share it. That's at least one, and all of them if there are too
+few. If they can't hold it within their limits, the ones before them are picked too, until they can.
+The line's notes count them, as in `last 3`, and its "share" goes by their allowances alone.
 
 Every line of a column has that column's width, but letters, spaces and gaps don't shrink with it.
 The guide heads a narrowed column `Column 2, narrowed to 120.00`, and counts them on its second
@@ -118,6 +124,11 @@ These are proved, for any two files that are accepted:
 - Every gap has a form that you allow, and is no smaller or larger than you allow. A fallback is only
   used where the line has no room for the earlier forms, as `inside` never has before a head.
 - No letter is widened on a line while an `inside` gap or an indent on it could still grow.
+- With `widen-by`, only the picked letters are widened. They're the last on the line that may widen,
+  as many as the division gives, and more only as far as their limits need.
+- `widen-by` changes no line break, column width or sheet, no form of a gap, no line's widening in
+  all and no refusal. That's proved of each step: reading the text, choosing the layout, filling a
+  line, taking the sheets and naming a requirement.
 - Every head opens a column, no column opens with a blank line, and the customs that you ask for are
   kept.
 - Every column is on a sheet that would be wide enough at the usual width, with a number of columns
@@ -146,5 +157,7 @@ These are only tested:
   about a bad file.
 - That a line's widening is shared in proportion to the allowances, that its gaps share their room
   equally or stay at their least size if it ends short, and that sheets are taken in your order.
+- That gaps which share a line's room have the same sizes with `widen-by` as without.
 - Printing the guide. One test measures the printed guide for 80,000 words from scratch, along with
-  its figures, its tightest and loosest lines, its narrowed columns and its sheets' spare room.
+  its figures, its counts of picked letters, its tightest and loosest lines, its narrowed columns and
+  its sheets' spare room.
