@@ -109,55 +109,58 @@ The layout is chosen by these, in order:
 4. The fewest lines.
 
 ## What's proved, and what's tested
+The proofs are about the draft that the program works out. Printing it as a guide is only tested.
+
 These are proved, for any two files that are accepted:
-- The rules hold just the settings in your rules file. The passage holds just the letters, heads and
-  gaps of your text, in order, leaving out only spaces, comments and invisible direction and
-  byte-order marks.
+- The program works from just the settings in your rules file, and just the letters, heads and gaps
+  of your text, in order. It leaves out only spaces, comments and invisible direction and byte-order
+  marks.
 - Each letter has the width and the limit that you gave it. No letter is squeezed or widened past
   its limit, and none is widened in an `unstretched` word.
-- The lines hold the passage's words whole, once each and in order.
+- The lines hold your words whole, once each and in order.
 - Every column has one width, which you listed. None is wider than usual, and no two neighbors
   differ by more than your step.
 - No line runs past its column, and its letters and blanks add up to exactly that column's width.
   Ordinary spaces keep their width, and a line is only short or indented at a gap, or short at the
   end of the text.
 - Every gap has a form that you allow, and is no smaller or larger than you allow. A fallback is only
-  used where the line has no room for the earlier forms, as `inside` never has before a head.
+  used where the line has no room for the earlier forms. Before a head, `inside` never has room.
 - No letter is widened on a line while an `inside` gap or an indent on it could still grow.
 - With `widen-by`, only the picked letters are widened. They're the last on the line that may widen,
-  as many as the division gives, and more only as far as their limits need.
-- `widen-by` changes no line break, column width or sheet, no form of a gap, no line's widening in
-  all and no refusal. That's proved of each step: reading the text, choosing the layout, filling a
-  line, taking the sheets and naming a requirement.
-- Every head opens a column, no column opens with a blank line, and the customs that you ask for are
-  kept.
+  and there are as many as "The rules" says above.
+- Every head opens a column, and no column opens with a blank line. `columns-begin-with` and
+  `end-on-last-line` are kept if you ask for them.
 - Every column is on a sheet that would be wide enough at the usual width, with a number of columns
   that you allow, and no sheet is used twice.
 - You're refused only if no layout with your widths and step fits on your sheets in any order. No
-  layout that fits is better than the draft, by the four points above. So unless you say
+  layout that fits is better than the draft, by the four points under "The rules". So unless you say
   `narrow-freely`, no column is narrowed if some layout fits without.
-- A layout that's found can always be written out and put on the sheets, and nothing is printed as a
-  guide unless there's a draft.
+- Once a layout is found, its lines can always be filled and its columns put on the sheets. No guide
+  is printed unless there's a draft.
+- `widen-by` changes no line break, column width, sheet, gap's form or refusal, and no line's total
+  widening. That's proved of each stage of the drafting alone, and only tested of them together.
 
 The proofs stop here:
 - They begin with the files' contents, once those are loaded. They take for granted which characters
   are spaces, line endings or invisible marks, where one letter ends and the next begins, which
   characters are forms of the same letter, and how digits are read as a length.
-- "No layout" and "the best" go by the definition of a layout in src/layout.stet. Any such layout is
-  proved to keep your rules. The definition never widens a letter or an earlier gap just to use up
+- "No layout fits" and "no layout is better" count only the layouts that src/layout.stet defines.
+  Those are proved to keep your rules. None of them widens a letter or an earlier gap just to use up
   the room for a gap's usual form, so you may be refused where that would have let a fallback in.
-  It's only tested that it leaves out no other layout.
+  It's only tested that no other layout is left out.
 - They don't rule out a crash while the files are read, a refusal is worked out or the guide is
-  printed, or in the few functions of the search and the sheets that `make` lists in src/draft.stet.
+  printed, or in a few parts of choosing the layout and the sheets, which src/draft.stet lists. They
+  say nothing about how much time or memory a run takes.
 
 These are only tested:
 - Which requirement a refusal names, and at which words. That's compared with a model that tries
   every layout of short texts, and so are the layouts themselves.
 - That a good file is accepted, that a misspelled setting is refused and not skipped, and what's said
   about a bad file.
-- That a line's widening is shared in proportion to the allowances, that its gaps share their room
-  equally or stay at their least size if it ends short, and that sheets are taken in your order.
-- That gaps which share a line's room have the same sizes with `widen-by` as without.
-- Printing the guide. One test measures the printed guide for 80,000 words from scratch, along with
-  its figures, its counts of picked letters, its tightest and loosest lines, its narrowed columns and
-  its sheets' spare room.
+- That a line's widening is shared in proportion to how much each letter may gain.
+- That a line's gaps share its room equally, or stay at their least size if it ends short, and have
+  the same sizes with `widen-by` as without.
+- That sheets are taken in your order.
+- That the guide shows the draft correctly. One test measures the printed guide for 80,000 words from
+  scratch: its words, blanks and figures, its counts of picked letters, its tightest and loosest
+  lines, its narrowed columns and its sheets' spare room.
