@@ -667,3 +667,92 @@ test "widen-by 0 is a mistake in the rules" with scenarios {
       == bad_input("rules, line 1: this width can't be 0")
   })
 }
+
+fn run_files(rules: Str, text: Str, options: Str = "") -> CommandResult {
+  write_file("rules", rules)
+  write_file("text", text)
+  run_command("rules text {options}")
+}
+
+test "a Name that's typed with a Yiddish ligature isn't widened" with scenarios {
+  rules = """
+    column-width 28
+    column-lines 3
+    space 1
+    letter א 3
+    letter ה 3 to 7
+    letter ו 1
+    letter י 1
+    letter ל 3 to 7
+    letter מ 3
+    letter ר 3 to 7
+    letter ױ 2
+    letter ײ 2
+    unstretched יהוה
+    unstretched יי
+    sheet 120
+    margin 2
+    gutter 3
+    columns-per-sheet 1 to 4
+    """
+  guide = """
+    Draft for review: 13 letters, 4 words, 2 lines, 1 column, 1 sheet.
+    Tightest: column 1, line 1, widened by 3.00.
+    Loosest: column 1, line 1, widened by 3.00.
+    {key}
+
+    Sheet 1 is number 1 in your list, 120.00 wide. It has 1 column, with 88.00 to spare.
+
+    Column 1
+    line  widen  share  notes  | text
+       1   3.00    75%         | ױהוה אמר לײ
+            word 2, letter 3 (ר) from 3.00 to 6.00
+       2                       | האמר [16.00]
+
+    """
+  with_tool(() => {
+    ran = run_files(rules, "ױהוה אמר לײ האמר", "--letters")
+    expect ran == CommandResult { exit_code: 0, stdout: guide }
+  })
+}
+
+test "a Latin ligature counts as two letters, in the word or in the name" with scenarios {
+  rules = """
+    column-width 24
+    column-lines 3
+    space 1
+    letter a 1 to 5
+    letter c 1 to 5
+    letter e 1
+    letter i 1
+    letter l 1
+    letter o 1
+    letter æ 2
+    letter œ 2
+    unstretched coeli
+    unstretched læ
+    sheet 120
+    margin 2
+    gutter 3
+    columns-per-sheet 1 to 4
+    """
+  guide = """
+    Draft for review: 24 letters, 5 words, 2 lines, 1 column, 1 sheet.
+    Tightest: column 1, line 1, widened by 3.00.
+    Loosest: column 1, line 1, widened by 3.00.
+    {key}
+
+    Sheet 1 is number 1 in your list, 120.00 wide. It has 1 column, with 92.00 to spare.
+
+    Column 1
+    line  widen  share  notes  | text
+       1   3.00    75%         | cœli lae ælia coeli
+            word 3, letter 4 (a) from 1.00 to 4.00
+       2                       | cœlicola [15.00]
+
+    """
+  with_tool(() => {
+    ran = run_files(rules, "cœli lae ælia coeli cœlicola", "--letters")
+    expect ran == CommandResult { exit_code: 0, stdout: guide }
+  })
+}
