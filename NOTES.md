@@ -5,7 +5,7 @@
 
 ## Rules that must always hold
 1. Every letter of my text is in the draft exactly once and in its order, and no word is split.
-2. Only the letters that I permit are widened, and never past my limits.
+2. Only the letters that I permit are widened, and never past my limits. No letter of an `unstretched` word is widened, whether it's typed with ligatures or without.
 3. No line runs past its column, and a line falls short of it only at a section gap or at the end of the text.
 4. Every section gap has a form and size that my tradition allows, and every word that must head a column does.
 5. If that can't be done, I'm told which requirement can't be met, and I get no draft.
@@ -38,5 +38,5 @@
 - A sheet that's too narrow for the fewest columns is passed over, but may be the last sheet once the others run out. Every sheet is taken to be tall enough.
 - A comment stops at any kind of line ending, including a lone CR and Unicode's line and paragraph separators.
 - A letter with a mark on it, such as a dotted letter, is measured as a letter of its own. `#` and `{` can't be letters, even with a mark. Invisible direction marks and byte-order marks aren't letters, and are ignored in both files.
-- An `unstretched` name is found even if its letters have further marks, or are typed as composed letters, wide forms or ligatures. A mark that's in the name has to be in the word too.
+- A mark that's in an `unstretched` name has to be in the word too. A mark on a ligature belongs to the last letter that it joins. Capitals differ from small letters, and Æ and Œ each join two capitals.
 - A length can be up to 100 m, and a count in the rules file up to 1,000. These only keep the arithmetic and the memory in range.

@@ -84,6 +84,11 @@ The rest are optional.
 | `gap ס inside 30 to 45`, `gap ס indent 30 to 45` | The same, but that blank is at most 45 mm. Without `to`, it has no largest size. |
 | `gap book blank-lines 4` | The line ends there, and 4 whole lines are left blank. |
 
+A name is found through further marks on its letters, and through composed letters, wide forms and
+ligatures, in the word or in the name. The known ligatures are װ, ױ and ײ (U+05F0 to U+05F2), æ, œ, Æ
+and Œ, and those that Unicode itself takes apart, such as ﭏ and ﬁ. Each counts as the letters that it
+joins, but is still measured, counted and printed as one letter.
+
 You choose the gaps' names. To give a gap several forms, list them in the order `inside`,
 `line-end`, and then `indent` or `blank-lines`. A later form is a fallback, which is used only where
 the line has no room for the earlier ones. Directly before a `{head}`, `inside` never has room.

@@ -4,8 +4,25 @@ import unicode
 // Each letter in its plain form, with its marks. A ligature counts as the letters that it joins.
 pub data Spelling { letters: List<List<Char>> }
 
+// The ligatures that Unicode's plain forms leave joined.
+table letters_joined_in(c: Char) -> Str? {
+  '\u{5f0}' => "וו"
+  '\u{5f1}' => "וי"
+  '\u{5f2}' => "יי"
+  'æ'       => "ae"
+  'œ'       => "oe"
+  'Æ'       => "AE"
+  'Œ'       => "OE"
+  else      => none
+}
+
 pub fn spell(text: Str) -> Spelling {
-  plain = unicode.nfkd(text)
+  // Plain forms come first, since a composed letter such as ǣ can hide a ligature.
+  var plain = ""
+  for c in unicode.nfkd(text).chars {
+    if letters_joined_in(c) is some(letters) { plain.add(letters) } else { plain.push_char(c) }
+  }
+
   Spelling { letters: unicode.graphemes(plain).map(letter => letter.char_list()) }
 }
 
