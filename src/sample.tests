@@ -1,0 +1,16 @@
+// Scribes copy the sample's rules, so these check what the rules protect.
+import ./fixtures { words_of }
+import ./rules_file
+
+const sample_rules: Str = embed "../examples/rules.txt"
+
+// The words of a text that have a letter that the sample's rules let widen.
+fn words_that_may_widen(text: Str) -> List<Text> {
+  words = words_of(text, rules_file.read(sample_rules))
+  words.filter(word => word.allowance() > 0).map(word => word.text())
+}
+
+test "neither Name may widen in the first commandment" {
+  expect words_that_may_widen("אנכי יהוה אלהיך אשר הוצאתיך מארץ מצרים מבית עבדים לא יהיה לך")
+    == ["אשר", "הוצאתיך", "מארץ", "מצרים", "מבית", "עבדים", "לא", "יהיה", "לך"]
+}
