@@ -14,3 +14,14 @@ test "neither Name may widen in the first commandment" {
   expect words_that_may_widen("אנכי יהוה אלהיך אשר הוצאתיך מארץ מצרים מבית עבדים לא יהיה לך")
     == ["אשר", "הוצאתיך", "מארץ", "מצרים", "מבית", "עבדים", "לא", "יהיה", "לך"]
 }
+
+test "neither Name may widen, whatever comes before or after it" {
+  name = each("אלהי", "יהוה")
+  letters: List<Text> = [""] + rules_file.read(sample_rules).letters.keys()
+  for before in letters {
+    for first in letters {
+      forms = letters.map(second => "{before}{name}{first}{second}")
+      expect words_that_may_widen(forms.join(" ")) == []
+    }
+  }
+}
