@@ -74,7 +74,7 @@ The rest are optional.
 | `narrow-widths 125 120 115` | One to six other widths that a column may have, each below `column-width`. |
 | `width-step 5` | The most that two neighboring columns may differ by, even across sheets. It may be 0. |
 | `narrow-freely` | Columns may be narrowed for better writing, and not only from need. |
-| `unstretched אלהים` | Nothing widens in a word that contains this. |
+| `unstretched אלהי` | Nothing widens in a word that contains this. |
 | `widen-by 2` | Only a line's last few letters widen, by about this much each. It's above 0. |
 | `columns-begin-with ו` | Each column but the first begins with this letter, or with a `{head}`. |
 | `end-on-last-line` | The text ends on a column's last line. |
@@ -83,6 +83,9 @@ The rest are optional.
 | `gap ס indent 30` | The line ends there, and at least 30 mm is left at the start of the next. |
 | `gap ס inside 30 to 45`, `gap ס indent 30 to 45` | The same, but that blank is at most 45 mm. Without `to`, it has no largest size. |
 | `gap book blank-lines 4` | The line ends there, and 4 whole lines are left blank. |
+
+No Name is built in. The sample's rules protect the words that contain אלהי or יהוה, and you must
+list every other Name and form yourself.
 
 A name is found through further marks on its letters, and through composed letters, wide forms and
 ligatures, in the word or in the name. The known ligatures are װ, ױ and ײ (U+05F0 to U+05F2), æ, œ, Æ

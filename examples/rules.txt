@@ -39,8 +39,9 @@ letter ר 3.3 to 7
 letter ש 4.4
 letter ת 3.3 to 7
 
-# No letter is widened in a word that contains one of these.
-unstretched אלהים
+# No letter is widened in a word that contains one of these, with any prefix or ending.
+# No Name is built in, so you must list every other Name and form yourself.
+unstretched אלהי
 unstretched יהוה
 
 # Widen only a line's last few letters, by about this much each. It's off here.
