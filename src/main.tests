@@ -756,3 +756,42 @@ test "a Latin ligature counts as two letters, in the word or in the name" with s
     expect ran == CommandResult { exit_code: 0, stdout: guide }
   })
 }
+
+const one_sheet = "sheet 120\nmargin 2\ngutter 3\ncolumns-per-sheet 1 to 4"
+
+test "a line that can only start in a narrowed column is said to be in one" with scenarios {
+  rules = """
+    column-width 10
+    column-lines 5
+    space 1
+    letter a 3 to 8
+    letter b 3
+    {one_sheet}
+    narrow-widths 8
+    """
+  with_tool(() => {
+    expect run_files(rules, "a bbb") == refused(
+      "no line can be filled within the letters' limits, starting at 'bbb' (word 2, on line 1 of the text), in a column narrowed to 8.00"
+    )
+  })
+}
+
+test "a line after a gap is given the widest column that it can start in" with scenarios {
+  rules = """
+    column-width 12
+    column-lines 5
+    space 1
+    letter a 1 to 4
+    letter b 2
+    gap s inside 3 to 4
+    gap s indent 3 to 4
+    narrow-widths 8 10
+    {one_sheet}
+    """
+  with_tool(() => {
+    expect run_files(rules, "a \{s} b bbb bbb") == refused(
+      "the gap \{s} after 'a' (word 1, on line 1 of the text) can't be met: once it's written as you allow, "
+        + "no line can be filled within the letters' limits, starting at 'bbb' (word 3, on line 1 of the text), in a column narrowed to 10.00"
+    )
+  })
+}
