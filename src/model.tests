@@ -138,8 +138,16 @@ pub fn Case.rules_file(self, parchment: Str = fixtures.plenty_of_parchment) -> T
   fixtures.rules_text(@width, @lines, more, parchment)
 }
 
-// The word that starts a line, and whether it's flush.
-type LineStart = (Int, Bool)
+// The last word at which a line has started, whether one was flush there, and the widest there.
+type Furthest { word: Int = 0, is_flush: Bool = false, width: Int = 0 }
+
+fn Furthest.add_line(edit self, word: Int, is_flush: Bool, width: Int) {
+  if word > @word { self = Furthest { word } }
+  if word == @word {
+    @is_flush = @is_flush or is_flush
+    @width = max(@width, width)
+  }
+}
 
 // A layout has reached a column whose width hasn't been chosen.
 type NeedsWidth {}
@@ -147,7 +155,7 @@ type NeedsWidth {}
 // Tries one choice of each column's width, and of what follows each word: "space", "break", "end"
 // or a gap's form. Even if it fails, `furthest` is raised to the last word at which it started a
 // line.
-fn Case.try_layout(self, widths: [Int], joints: [GapForm], edit furthest: LineStart) -> Layout? {
+fn Case.try_layout(self, widths: [Int], joints: [GapForm], edit furthest: Furthest) -> Layout? {
   var rows = List<Text>(), row = "", used = @first_indent, slack = 0
   var gap_slack = if @first_indent > 0 { @width } else { 0 }
   var starts_row = true, fallbacks = 0, unevenness = 0
@@ -158,8 +166,8 @@ fn Case.try_layout(self, widths: [Int], joints: [GapForm], edit furthest: LineSt
       if not (word.is_head or word.text.starts_with("v")) { return none }
     }
 
-    if starts_row and (at, used == 0) > furthest { furthest = (at, used == 0) }
     width = widths.get(rows.size / @lines) else fail NeedsWidth {}
+    if starts_row { furthest.add_line(at, used == 0, width) }
     row.add(word.text)
     used += word.text.size
     slack += word.text.count("w") + 3 * word.text.count("W")
@@ -215,7 +223,7 @@ fn Case.try_widths(
   self,
   chosen: [Int],
   joints: [GapForm],
-  edit furthest: LineStart,
+  edit furthest: Furthest,
 ) -> List<Layout> {
   tried = @try_layout(chosen, joints, edit furthest) catch _ {
     var found = List<Layout>()
@@ -233,7 +241,7 @@ fn Case.try_widths(
   if tried is some(layout) { [layout] } else { [] }
 }
 
-fn Case.try_all(self, edit furthest: LineStart) -> List<Layout> {
+fn Case.try_all(self, edit furthest: Furthest) -> List<Layout> {
   // It's quicker to give all the widths at once if there's no choice.
   chosen = List.filled(if @narrow_widths.is_empty() { @words.size } else { 0 }, @width)
   @every_choice().flat_map(joints => @try_widths(chosen, joints, edit furthest))
@@ -252,22 +260,26 @@ fn Case.every_choice(self) -> List<List<GapForm>> {
 
 // Every layout that keeps the rules, on any amount of parchment.
 pub fn Case.layouts(self) -> List<Layout> {
-  var furthest = (0, false)
+  var furthest = Furthest {}
   @try_all(edit furthest)
 }
 
-// The furthest word at which a line can start, with every rule kept above it.
-pub fn Case.furthest_start(self) -> Int {
-  var furthest = (0, false)
+fn Case.furthest(self) -> Furthest {
+  var furthest = Furthest {}
   _ = @try_all(edit furthest)
-  furthest.0
+  furthest
 }
+
+// The furthest word at which a line can start, with every rule kept above it.
+pub fn Case.furthest_start(self) -> Int { @furthest().word }
+
+// The widest column in which a line can start at that word.
+pub fn Case.widest_at_furthest(self) -> Int { @furthest().width }
 
 // Whether a line can start flush at this word, and none further on.
 pub fn Case.stops_flush_at(self, word: Int) -> Bool {
-  var furthest = (0, false)
-  _ = @try_all(edit furthest)
-  furthest == (word, true)
+  furthest = @furthest()
+  furthest.word == word and furthest.is_flush
 }
 
 // The same case, as if the text ended after this many words.

@@ -125,6 +125,13 @@ test "a word that only a narrowed column can't hold isn't too wide, and the gap 
   expect message_for("aaa aa \{p} bbbb bbbb b", rules).starts_with(line)
 }
 
+test "no narrowing is named if the line could start indented in a column of the usual width" {
+  // The word can only start a line flush in a narrowed column, where the gap has room to end one.
+  rules = small_rules(5, 5, "narrow-widths 3\ngap p line-end 2\ngap p indent 1")
+  expect message_for("a a a \{p} bbbbb", rules)
+    .ends_with("starting at 'bbbbb' (word 4, on line 1 of the text)")
+}
+
 test "a gap's section is tried from the top of a column, even when it's indented" {
   // Alone and indented, the first fills a narrowed column and goes on in one of the usual width.
   // The second could only be written from a column's last line.
@@ -180,12 +187,14 @@ fn Case.line_or_gap_at_fault(self) -> Text {
     return "no-room g{written - 1} after {written - 1}"
   }
 
+  widest = @widest_at_furthest()
+  column = if widest < @width { ", in a column narrowed to {widest}.00" } else { "" }
   gap_at = @words[..written].find_last_where(word => not word.gap.is_empty())
   if gap_at is some(at) and @has_better_form(at) {
-    return "gap g{at} after {at} leaves line {@furthest_start()}"
+    return "gap g{at} after {at} leaves line {@furthest_start()}{column}"
   }
 
-  @line_at(@furthest_start())
+  "{@line_at(@furthest_start())}{column}"
 }
 
 // What the model would name, going by the order in NOTES.md.
@@ -213,11 +222,17 @@ fn Case.at_fault(self, most_columns: Int) -> Text {
 fn named(case: Case, most_columns: Int) -> Text {
   parchment = "sheet 1000\nmargin 2\ngutter 1\ncolumns-per-sheet 1 to {most_columns}"
   rules = rules_file.read(case.rules_file(parchment)) catch e { panic("{e.message}") }
-  match refusal_for(words_of(case.text_file(), rules), rules) else return "nothing" {
+  words = words_of(case.text_file(), rules)
+  reason = refusal_for(words, rules) else return "nothing"
+
+  // What the message says after the last word that it names.
+  column = reason.message(words, rules).cut_last(')').1 else ""
+  match reason {
     :too_wide(at) => "too-wide {at}"
-    :unfillable(at) => case.line_at(at)
+    :unfillable(at) => "{case.line_at(at)}{column}"
     :gap_after(at, gap) => "no-room {gap.name} after {at}"
-    :gap_before_line(at, gap, line_start) => "gap {gap.name} after {at} leaves line {line_start}"
+    :gap_before_line(at, gap, line_start) =>
+      "gap {gap.name} after {at} leaves line {line_start}{column}"
     :head(at) => "head {at}"
     :opening_letter(at, letter) => "letter {letter} {at}"
     :ending => "ending"
@@ -229,7 +244,7 @@ fn named(case: Case, most_columns: Int) -> Text {
 test "the requirement and the words that are named are the ones that the model finds at fault" {
   set_time_limit(120s)
   mix = each(model.mixes)
-  var kinds = Map<Text, Int>()
+  var kinds = Map<Text, Int>(), narrowed = 0
   for seed in 0..4000 {
     // A few cases get a column that's narrower than some of their words.
     drawn = model.random_case(seed, mix)
@@ -243,8 +258,10 @@ test "the requirement and the words that are named are the ones that the model f
     at_fault = case.at_fault(most_columns)
     expect (seed, named(case, most_columns)) == (seed, at_fault)
     kinds.increment(at_fault.cut(' ').0)
+    if at_fault.contains("narrowed") { narrowed += 1 }
   }
 
   // Each kind of answer has been tried many times.
   expect kinds.size == 10 + Int(mix.narrows) and kinds.all((_, count) => count >= 10)
+  expect (narrowed >= 10) == mix.narrows
 }
