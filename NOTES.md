@@ -32,6 +32,7 @@
 - Everything before `width-step` is judged with all the widths allowed and no limit on the step. A word is too wide only if it's wider than the usual column. The parchment's "shortest layout" may use any of the widths, within the step.
 - Until a head's turn comes, a gap before it may be written either inside the line or as it would be before a head. So a gap or line is only named if it fails both ways, and if only `inside` works, the head is named.
 - Lines and gaps are judged at the first word that can't be written. The last gap before it is named if it has no room, or if some other form or size of that gap would let the whole section after it be written. For that, the section is tried alone from the top of a column. Otherwise the line is named.
+- The width that a refusal gives for a line is the widest at which one can start at that word, flush or indented. It's judged as lines and gaps are: without heads, customs, `width-step` or parchment.
 - A gap that can end its line isn't said to have no room just because the next word is too wide for a narrowed column. Its section decides whether the gap or the line is named.
 - A worse layout is chosen if the best one needs more parchment than there is, even if that narrows a column.
 - A sheet's "to spare" goes by its columns' real widths.

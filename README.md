@@ -47,6 +47,9 @@ Add `--letters` to list each widened letter and its new width under its line.
 If a requirement can't be met, it's named, no guide is printed, and the exit code is 1. The code is
 2 for a mistake in a file or the command line, and 3 if the guide couldn't be written.
 
+If a line can't be filled, and it can only start at that word in a narrowed column, the message ends
+with the widest that the column can be, as in `, in a column narrowed to 120.00`.
+
 ## The text
 Words are separated by spaces or new lines, and a line that begins with `#` is a comment. Put
 `{head}` before a word that must head a column. Put a gap's name in braces, such as `{פ}`, between
@@ -161,8 +164,8 @@ The proofs stop here:
   say nothing about how much time or memory a run takes.
 
 These are only tested:
-- Which requirement a refusal names, and at which words. That's compared with a model that tries
-  every layout of short texts, and so are the layouts themselves.
+- Which requirement a refusal names, at which words, and in how wide a column. That's compared with a
+  model that tries every layout of short texts, and so are the layouts themselves.
 - That a good file is accepted, that a misspelled setting is refused and not skipped, and what's said
   about a bad file.
 - That a line's widening is shared in proportion to how much each letter may gain.

@@ -8,15 +8,15 @@ import ./length
 import ./line
 import ./passage { Word }
 import ./rules { Column, Gap, Letter, Rules }
-import ./search { NoPlan }
+import ./search { DeadEnd, NoPlan }
 import ./sheets
 
 // Each `word` is a place in the passage, from 0.
 pub type Refusal =
   | too_wide(word: Int)
-  | unfillable(word: Int)
-  | gap_after(word: Int, gap: Gap)                         // There's no room for the gap.
-  | gap_before_line(word: Int, gap: Gap, line_start: Int)  // It leaves a line that can't be filled.
+  | unfillable(stuck: DeadEnd)
+  | gap_after(word: Int, gap: Gap)                        // There's no room for the gap.
+  | gap_before_line(word: Int, gap: Gap, stuck: DeadEnd)  // It leaves a line that can't be filled.
   | head(word: Int)
   | opening_letter(word: Int, letter: Text)
   | ending
@@ -24,9 +24,9 @@ pub type Refusal =
   | parchment(columns: Int)
 
 // Where the search gets stuck, or none if there's a layout on enough parchment.
-fn dead_end(words: [Word], rules: Rules) -> Start? {
+fn dead_end(words: [Word], rules: Rules) -> DeadEnd? {
   _ = search.best_plan(words, rules, 0) catch no_plan {
-    return if no_plan is :stuck(start) { start } else { none }
+    return if no_plan is :stuck(stuck) { stuck } else { none }
   }
 
   none
@@ -71,20 +71,20 @@ fn could_other_form_help(gap_at: Int, words: [Word], rules: Rules) -> Bool {
   has_layout(section, rules) or has_layout([indented] + section[1..], rules)
 }
 
-// No line that starts at `furthest` leads anywhere. The last gap before the word that can't be
+// No line that starts at the dead end leads anywhere. The last gap before the word that can't be
 // written is at fault if it has no room, or if it's what leaves a line that can't be filled.
-fn blame_line(furthest: Start, words: [Word], rules: Rules) -> Refusal {
-  stop = first_unwritable(furthest.word, words, rules)
-  gap_at = words[..stop].find_last_where(word => word.gap_after is not none)
-    else return :unfillable(furthest.word)
+fn blame_line(stuck: DeadEnd, words: [Word], rules: Rules) -> Refusal {
+  stop = first_unwritable(stuck.start.word, words, rules)
+  gap_at =
+    words[..stop].find_last_where(word => word.gap_after is not none) else return :unfillable(stuck)
   gap = words[gap_at].gap_after else panic("this word has a gap")
 
   // If the word can start a line flush, the gap had room, and it's the column that's too narrow.
-  if gap_at + 1 == stop and furthest != Start { word: stop } { return :gap_after(gap_at, gap) }
+  if gap_at + 1 == stop and stuck.start != Start { word: stop } { return :gap_after(gap_at, gap) }
   if could_other_form_help(gap_at, words, rules) {
-    :gap_before_line(gap_at, gap, furthest.word)
+    :gap_before_line(gap_at, gap, stuck)
   } else {
-    :unfillable(furthest.word)
+    :unfillable(stuck)
   }
 }
 
@@ -110,13 +110,13 @@ pub fn diagnose(no_plan: NoPlan, words: [Word], rules: Rules) -> Refusal {
   free_ending = Rules { ..any_step, must_end_on_last_line: false }
   no_customs = Rules { ..free_ending, opening_letter: none }
   headless = waive_heads_from(0, words)
-  if dead_end(headless, no_customs) is some(start) {
-    return blame_line(start, headless, no_customs)
+  if dead_end(headless, no_customs) is some(stuck) {
+    return blame_line(stuck, headless, no_customs)
   }
 
   if not has_layout(words, no_customs) { return :head(blame_head(words, no_customs)) }
-  if rules.opening_letter is some(letter) and dead_end(words, free_ending) is some(start) {
-    return :opening_letter(start.word, letter)
+  if rules.opening_letter is some(letter) and dead_end(words, free_ending) is some(stuck) {
+    return :opening_letter(stuck.start.word, letter)
   }
 
   if rules.column.width_step is not none and has_layout(words, any_step) {
@@ -130,20 +130,23 @@ fn place(at: Int, words: [Word]) -> Text {
   "'{words[at].text()}' (word {at + 1}, on line {words[at].source_line} of the text)"
 }
 
-fn unfillable_line(at: Int, words: [Word]) -> Text {
-  "no line can be filled within the letters' limits, starting at {place(at, words)}"
+fn unfillable_line(stuck: DeadEnd, words: [Word], rules: Rules) -> Text {
+  first = place(stuck.start.word, words)
+  reason = "no line can be filled within the letters' limits, starting at {first}"
+  if stuck.widest == rules.column.width { return reason }
+  "{reason}, in a column narrowed to {length.show(stuck.widest)}"
 }
 
 pub fn Refusal.message(self, words: [Word], rules: Rules) -> Text {
   match self {
     :too_wide(at) =>
       "{place(at, words)} is {length.show(words[at].width())} mm wide, which is more than a column"
-    :unfillable(at) => unfillable_line(at, words)
+    :unfillable(stuck) => unfillable_line(stuck, words, rules)
     :gap_after(at, gap) =>
       "the gap \{{gap.name}} after {place(at, words)} can't be met: there's no room for "
         + gap.forms.map(form => form.word()).join(" or ")
-    :gap_before_line(at, gap, line_start) => "the gap \{{gap.name}} after {place(at, words)} can't be met: once it's written as you allow, "
-      + unfillable_line(line_start, words)
+    :gap_before_line(at, gap, stuck) => "the gap \{{gap.name}} after {place(at, words)} can't be met: once it's written as you allow, "
+      + unfillable_line(stuck, words, rules)
     :head(at) =>
       "the column opening at {place(at, words)} can't be met, along with the gaps and earlier heads"
     :opening_letter(at, letter) => "columns-begin-with {letter} can't be met: no layout that keeps it gets past {place(at, words)}"

@@ -229,10 +229,10 @@ fn named(case: Case, most_columns: Int) -> Text {
   column = reason.message(words, rules).cut_last(')').1 else ""
   match reason {
     :too_wide(at) => "too-wide {at}"
-    :unfillable(at) => "{case.line_at(at)}{column}"
+    :unfillable(stuck) => "{case.line_at(stuck.start.word)}{column}"
     :gap_after(at, gap) => "no-room {gap.name} after {at}"
-    :gap_before_line(at, gap, line_start) =>
-      "gap {gap.name} after {at} leaves line {line_start}{column}"
+    :gap_before_line(at, gap, stuck) =>
+      "gap {gap.name} after {at} leaves line {stuck.start.word}{column}"
     :head(at) => "head {at}"
     :opening_letter(at, letter) => "letter {letter} {at}"
     :ending => "ending"

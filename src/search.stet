@@ -12,12 +12,25 @@ import ./rules { Column, Rules, Width }
 import ./slots { Spot, end_of, is_spot, slot, width_at, width_count }
 import ./states { Goal, States, is_cheaper }
 
+// The furthest that a line could start, flush if it can be, and the widest column in which one
+// could start at that word, whether flush or not.
+pub data DeadEnd { start: Start, widest: Width }
+
 pub type NoPlan =
-  | stuck(Start)            // The furthest that a line could start, flush if it can be.
+  | stuck(DeadEnd)          // There's no layout on any amount of parchment.
   | too_long(columns: Int)  // There are layouts, but the shortest has this many columns.
 
 // The states of each spot, by its slot, and every line that has been tried.
 type Search { states: List<States>, candidates: List<Break> = [] }
+
+// Spots are added in the order of their slots, so a flush start comes before an indented one.
+fn DeadEnd.add_reached(edit self, spot: Spot) {
+  if spot.start.word > @start.word {
+    self = DeadEnd { start: spot.start, widest: spot.width }
+  } else {
+    @widest = max(@widest, spot.width)
+  }
+}
 
 // Whether the fixed points let this word start a line, or let the text end here.
 fn may_reach(at: Size, lines_above: Int, words: [Word], rules: Rules) -> Bool {
@@ -218,7 +231,7 @@ pub fn best_plan(words: [Word], rules: Rules, most_columns: Int) -> List<Break> 
 
   // The first column may have any width.
   for place in 0..width_count(column) { search.states[place] = States.first() }
-  var furthest = Start { word: 0 }
+  var furthest = DeadEnd { start: Start { word: 0 }, widest: column.width }
   for at in 0..slot(end, column) {
     invariant search.is_settled_before(at, words, rules)
 
@@ -228,7 +241,7 @@ pub fn best_plan(words: [Word], rules: Rules, most_columns: Int) -> List<Break> 
     }
 
     is_reached = search.settle(spot, words, rules)
-    if is_reached and spot.start.word > furthest.word { furthest = spot.start }
+    if is_reached { furthest.add_reached(spot) }
   }
 
   search.prune(end, words, rules)

@@ -17,6 +17,12 @@ fn planned(text: Str, rules: Rules, most_columns: Int = 99) -> Text {
   lines.join("/")
 }
 
+// Where the search gets stuck, or none if there's a layout.
+fn stuck_at(text: Str, rules: Rules) -> Start? {
+  _ = planned(text, rules) catch :stuck(stuck) { return stuck.start }
+  none
+}
+
 test "a tight line is given up to spare the next one" {
   // Filling the first line would leave the second 4 mm short. This way each is 2 mm short.
   expect planned("WWW W W WWW WWWWWWW", small_rules(7, 9)) == "WWW W/W WWW/WWWWWWW"
@@ -26,17 +32,14 @@ test "earlier lines are loosened to bring a word to the head of a column" {
   expect planned("W W W W a", small_rules(5, 2)) == "W W W/W a"
   expect planned("W W W W \{head} a", small_rules(5, 2)) == "W W/W W/a"
   expect planned("W W W W W W \{head} a", small_rules(5, 3)) == "W W/W W/W W/a"
-  expect planned("W W W \{head} a", small_rules(5, 2)) fails NoPlan.stuck(Start {
-    word: 2,
-    indent: none,
-  })
+  expect stuck_at("W W W \{head} a", small_rules(5, 2)) == Start { word: 2 }
 }
 
 test "each column after the first opens with the custom's letter, or with a head" {
   rules = small_rules(5, 1, "columns-begin-with v")
   expect planned("W W v W W", rules) == "W W/v W W"
   expect planned("W W \{head} a W W", rules) == "W W/a W W"
-  expect planned("W W a W W", rules) fails NoPlan.stuck(Start { word: 0, indent: none })
+  expect stuck_at("W W a W W", rules) == Start { word: 0 }
 }
 
 test "the text can be made to end on a column's last line" {
@@ -53,7 +56,7 @@ test "a fallback form is used only if the usual one can't be, however uneven tha
 test "a fallback isn't used to reach a head when there's room for the usual form" {
   rules = small_rules(5, 2, "gap p line-end 3\ngap p blank-lines 1")
   expect planned("aaa \{p} \{head} b", rules) == "aaa/-/b"
-  expect planned("aa \{p} \{head} b", rules) fails NoPlan.stuck(Start { word: 0, indent: none })
+  expect stuck_at("aa \{p} \{head} b", rules) == Start { word: 0 }
 }
 
 test "a gap can be an indent" {
@@ -65,16 +68,13 @@ test "a gap can be an indent" {
 test "a largest size never lets a fallback in" {
   rules = small_rules(7, 9, "gap s inside 2 to 3\ngap s indent 1")
   expect planned("a \{s} W aaaaaaa", rules) == "a W/aaaaaaa"
-  expect planned("a \{s} b aaaaaaa", rules) fails NoPlan.stuck(Start { word: 0, indent: none })
+  expect stuck_at("a \{s} b aaaaaaa", rules) == Start { word: 0 }
 }
 
 test "blank lines may end a column, but never open one" {
   text = "aaa aaa \{book} b"
   expect planned(text, small_rules(3, 4, "gap book blank-lines 2")) == "aaa/aaa/-/-/b"
-  expect planned(text, small_rules(3, 3, "gap book blank-lines 2")) fails NoPlan.stuck(Start {
-    word: 1,
-    indent: none,
-  })
+  expect stuck_at(text, small_rules(3, 3, "gap book blank-lines 2")) == Start { word: 1 }
 }
 
 test "a less even layout is taken if the best one needs too much parchment" {
