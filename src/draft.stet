@@ -147,6 +147,10 @@ pub fn make(words: [Word], rules: Rules) -> Draft {
     sheets.is_grouping(result.sheets, result.rows.size.ceil_div(rules.column.lines), rules)
   }
 
+  claim if succeeds {
+    sheets.is_in_order(result.sheets, result.rows.size.ceil_div(rules.column.lines), rules)
+  }
+
   // If any layout can be put on the sheets in any way, there's a draft, and it's no worse.
   claim every other: List<Break> {
     every used: List<Sheet> {

@@ -33,11 +33,13 @@ pub fn capacity(rules: Rules) -> Int {
   rooms.filter(each => each >= fewest).sum() + (rooms.filter(each => each < fewest).max() else 0)
 }
 
-spec fn fits(sheet: Sheet, rules: Rules) -> Bool {
-  sheet.index < rules.parchment.sheets.size
-    and 1 <= sheet.columns <= rules.parchment.most_columns
-    and width_for(sheet.columns, rules) <= rules.parchment.sheets[sheet.index]
+spec fn can_hold(index: Int, columns: Int, rules: Rules) -> Bool {
+  0 <= index < rules.parchment.sheets.size
+    and 1 <= columns <= rules.parchment.most_columns
+    and width_for(columns, rules) <= rules.parchment.sheets[index]
 }
+
+spec fn fits(sheet: Sheet, rules: Rules) -> Bool { can_hold(sheet.index, sheet.columns, rules) }
 
 // The sheets hold all the columns, only the last has too few, and none is used twice.
 pub spec fn is_grouping(used: [Sheet], columns: Int, rules: Rules) -> Bool {
@@ -49,9 +51,29 @@ pub spec fn is_grouping(used: [Sheet], columns: Int, rules: Rules) -> Bool {
     })
 }
 
+// Whether this sheet could come next, with `left` columns to go: as the last, or as any other.
+spec fn could_be_next(index: Int, left: Int, rules: Rules) -> Bool {
+  can_hold(index, left, rules) or can_hold(index, rules.parchment.fewest_columns, rules)
+}
+
+// The sheet is full or holds all that's left, and no unused one that's listed before it could have
+// taken its place.
+spec fn is_next(sheet: Sheet, before: [Sheet], columns: Int, rules: Rules) -> Bool {
+  left = columns - before.sum(each => each.columns)
+  (sheet.columns == left or not can_hold(sheet.index, sheet.columns + 1, rules))
+    and every index in 0..sheet.index {
+      not could_be_next(index, left, rules) or any each in before { each.index == index }
+    }
+}
+
+pub spec fn is_in_order(used: [Sheet], columns: Int, rules: Rules) -> Bool {
+  every at, sheet in used { is_next(sheet, used[..at], columns, rules) }
+}
+
 // Fills the sheets in the order that they're listed. Returns none if they can't hold the columns.
 pub fn group(columns: Size, rules: Rules) -> List<Sheet>? {
   claim if result is some(used) { is_grouping(used, columns, rules) }
+  claim if result is some(used) { is_in_order(used, columns, rules) }
   claim (result is not none) == (columns <= capacity(rules))
 
   fewest = rules.parchment.fewest_columns
