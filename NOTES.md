@@ -9,7 +9,7 @@
 3. No line runs past its column, and a line falls short of it only at a section gap or at the end of the text.
 4. Every section gap has a form and size that my tradition allows, and every word that must head a column does.
 5. If that can't be done, I'm told which requirement can't be met, and I get no draft.
-6. The columns fit on the sheets that I have, and no sheet is used twice.
+6. The columns fit on the sheets that I have, and no sheet is used twice. No sheet is used while an unused one, earlier in my list, could have taken its place.
 7. I'm never refused when a layout exists with my widths, and none is better than the one I get. So unless I say `narrow-freely`, no column is narrowed if I could do without.
 8. No gap is smaller or larger than I allow, and no letter is widened on a line while a gap on it could still grow.
 9. Every column has one width, which I listed, and no two neighbors differ by more than my step. Every other rule holds in a narrowed column too.
@@ -36,7 +36,7 @@
 - A gap that can end its line isn't said to have no room just because the next word is too wide for a narrowed column. Its section decides whether the gap or the line is named.
 - A worse layout is chosen if the best one needs more parchment than there is, even if that narrows a column.
 - A sheet's "to spare" goes by its columns' real widths.
-- A sheet that's too narrow for the fewest columns is passed over, but may be the last sheet once the others run out. Every sheet is taken to be tall enough.
+- Whether a sheet holds all the columns that are left goes by the usual width, even if they're narrowed. Every sheet is taken to be tall enough.
 - A comment stops at any kind of line ending, including a lone CR and Unicode's line and paragraph separators.
 - A letter with a mark on it, such as a dotted letter, is measured as a letter of its own. `#` and `{` can't be letters, even with a mark. Invisible direction marks and byte-order marks aren't letters, and are ignored in both files.
 - A mark that's in an `unstretched` name has to be in the word too. A mark on a ligature belongs to the last letter that it joins. Capitals differ from small letters, and Æ and Œ each join two capitals.

@@ -112,6 +112,9 @@ The guide heads a narrowed column `Column 2, narrowed to 120.00`, and counts the
 line. A sheet holds as many columns as it would at the usual width. Without `narrow-widths`, the
 other two settings do nothing.
 
+Each sheet is the first unused one in your list that holds either the fewest columns allowed or all
+that are left, and it's filled. So a small sheet that was passed over can be the last.
+
 The layout is chosen by these, in order:
 1. The fewest narrowed columns, unless you say `narrow-freely`.
 2. The fewest fallbacks.
@@ -143,6 +146,8 @@ These are proved, for any two files that are accepted:
   `end-on-last-line` are kept if you ask for them.
 - Every column is on a sheet that would be wide enough at the usual width, with a number of columns
   that you allow, and no sheet is used twice.
+- No sheet is used while an unused one, earlier in your list, could have taken its place. Each is
+  full, or holds all the columns that are left.
 - You're refused only if no layout with your widths and step fits on your sheets in any order. No
   layout that fits is better than the draft, by the four points under "The rules". So unless you say
   `narrow-freely`, no column is narrowed if some layout fits without.
@@ -171,7 +176,6 @@ These are only tested:
 - That a line's widening is shared in proportion to how much each letter may gain.
 - That a line's gaps share its room equally, or stay at their least size if it ends short, and have
   the same sizes with `widen-by` as without.
-- That sheets are taken in your order.
 - That the guide shows the draft correctly. One test measures the printed guide for 80,000 words from
   scratch: its words, blanks and figures, its counts of picked letters, its tightest and loosest
   lines, its narrowed columns and its sheets' spare room.

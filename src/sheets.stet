@@ -56,13 +56,17 @@ spec fn could_be_next(index: Int, left: Int, rules: Rules) -> Bool {
   can_hold(index, left, rules) or can_hold(index, rules.parchment.fewest_columns, rules)
 }
 
+spec fn is_used(index: Int, used: [Sheet]) -> Bool {
+  used.map(sheet => Int(sheet.index)).has(index)
+}
+
 // The sheet is full or holds all that's left, and no unused one that's listed before it could have
 // taken its place.
 spec fn is_next(sheet: Sheet, before: [Sheet], columns: Int, rules: Rules) -> Bool {
   left = columns - before.sum(each => each.columns)
   (sheet.columns == left or not can_hold(sheet.index, sheet.columns + 1, rules))
     and every index in 0..sheet.index {
-      not could_be_next(index, left, rules) or any each in before { each.index == index }
+      not could_be_next(index, left, rules) or is_used(index, before)
     }
 }
 
@@ -70,48 +74,54 @@ pub spec fn is_in_order(used: [Sheet], columns: Int, rules: Rules) -> Bool {
   every at, sheet in used { is_next(sheet, used[..at], columns, rules) }
 }
 
-// Fills the sheets in the order that they're listed. Returns none if they can't hold the columns.
+// Each time, fills the first unused sheet that holds the fewest columns allowed or all that are
+// left. Returns none if the sheets can't hold the columns.
 pub fn group(columns: Size, rules: Rules) -> List<Sheet>? {
   claim if result is some(used) { is_grouping(used, columns, rules) }
   claim if result is some(used) { is_in_order(used, columns, rules) }
   claim (result is not none) == (columns <= capacity(rules))
 
+  // A sheet has no room once it's used.
+  var rooms = rules.parchment.sheets.map(width => room(width, rules))
+  spec all_rooms = rooms
   fewest = rules.parchment.fewest_columns
   var used = List<Sheet>(), left = Int(columns)
-  for index, width in rules.parchment.sheets {
+  for index in 0..rooms.size {
     invariant left >= 0 and used.sum(sheet => sheet.columns) + left == columns
-    invariant left == max(
-      columns
-        - rules.parchment.sheets[..index]
-          .map(each => room(each, rules))
-          .filter(each => each >= fewest)
-          .sum(),
-      0,
-    )
-    invariant every sheet in used {
-      fits(sheet, rules) and (left == 0 or sheet.columns >= fewest)
-    }
-
+    invariant every sheet in used { fits(sheet, rules) and sheet.columns >= fewest }
     invariant every a in 0..used.size {
       every b in 0..a { used[a].index != used[b].index }
     }
 
-    invariant every sheet in used {
-      sheet.index < index and room(rules.parchment.sheets[sheet.index], rules) >= fewest
+    invariant is_in_order(used, columns, rules) and are_rooms_left(rooms, used, rules)
+    invariant every at, each in rooms {
+      (at >= index or each < fewest) and (all_rooms[at] >= fewest or each == all_rooms[at])
     }
 
-    most = room(width, rules)
-    if left == 0 or most < fewest { continue }
-    sheet = Sheet { index, columns: min(left, most) }
+    invariant left == 0 or columns - left + wide_total(rooms, rules) == wide_total(all_rooms, rules)
+
+    if left < fewest { break }
+    if rooms[index] < fewest { continue }
+    sheet = Sheet { index, columns: min(left, rooms[index]) }
+    proof comes_next(sheet, used, rooms, columns, rules)
     left -= sheet.columns
+    rooms[index] = 0
     used.push(sheet)
   }
 
+  // The last sheet may have fewer, so one that was passed over may do.
   if left > 0 {
-    index = try rules.parchment.sheets.find_where(width => left <= room(width, rules) < fewest)
-    used.push(Sheet { index, columns: left })
+    index = rooms.find_where(each => each >= left) else {
+      proof none_holds_the_rest(left, rooms, all_rooms, rules)
+      return none
+    }
+
+    sheet = Sheet { index, columns: left }
+    proof comes_next(sheet, used, rooms, columns, rules)
+    used.push(sheet)
   }
 
+  proof no_grouping_holds_more(used, columns, rules)
   used
 }
 

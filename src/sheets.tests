@@ -17,7 +17,9 @@ test "sheets are filled in order, and the last may have fewer columns" {
 }
 
 test "a narrow sheet can only be the last" {
+  expect grouped(2, [25, 36]) == [(0, 2)]
   expect grouped(3, [25, 36]) == [(1, 3)]
+  expect grouped(5, [25, 36, 900]) == [(1, 3), (0, 2)]
   expect grouped(5, [14, 25, 36]) == [(2, 3), (1, 2)]
   expect grouped(6, [14, 25, 36]) == []
 }
