@@ -882,3 +882,49 @@ test "a sheet that was passed over is the last, ahead of later ones" with scenar
     expect ran == CommandResult { exit_code: 0, stdout: guide }
   })
 }
+
+test "a column may open with a marked or joined form of the custom's letter" with scenarios {
+  rules = """
+    column-width 10
+    column-lines 1
+    space 1
+    letter a 4 to 5
+    letter a\u{307} 4 to 5
+    letter æ 5
+    letter b 5
+    columns-begin-with a
+    sheet 120
+    margin 2
+    gutter 3
+    columns-per-sheet 1 to 4
+    """
+  guide = """
+    Draft for review: 8 letters, 4 words, 4 lines, 4 columns, 1 sheet.
+    Tightest: column 3, line 1, widened by 0.00.
+    Loosest: column 1, line 1 (and 1 other line), widened by 1.00.
+    {key}
+
+    Sheet 1 is number 1 in your list, 120.00 wide. It has 4 columns, with 67.00 to spare.
+
+    Column 1
+    line  widen  share  notes  | text
+       1   1.00   100%         | ba
+
+    Column 2
+    line  widen  share  notes  | text
+       1   1.00   100%         | a\u{307}b
+
+    Column 3
+    line  widen  share  notes  | text
+       1   0.00                | æb
+
+    Column 4
+    line  widen  share  notes  | text
+       1                       | ab [1.00]
+
+    """
+  with_tool(() => {
+    ran = run_files(rules, "ba a\u{307}b æb ab")
+    expect ran == CommandResult { exit_code: 0, stdout: guide }
+  })
+}
