@@ -1,4 +1,5 @@
-import ./fixtures { plenty_of_parchment, rules_text, small_rules }
+import ./draft
+import ./fixtures { plenty_of_parchment, rules_text, small_rules, words_of }
 import ./rules_file
 
 fn sample_rules() -> Rules {
@@ -107,6 +108,34 @@ test "a word is unstretched just if a reader would see the name in it, with all 
         expect (word, allowance) == (word, if has_name { 0 } else { 300 })
       }
     }
+  }
+}
+
+fn is_drafted(text: Str, rules: Rules) -> Bool {
+  _ = draft.make(words_of(text, rules), rules) catch _ { return false }
+  true
+}
+
+test "a word may open a column just if a reader would see the custom's letter at its start" {
+  alphabet = each(Alphabet.all)
+  ways = alphabet.ways()
+  letter = each(ways)
+  rules = rules_measuring(alphabet, "columns-begin-with {letter.text}\ngap p line-end 1")
+  wanted = as_seen([letter])
+  var words = List<List<Typed>>()
+  for first in ways {
+    words.push([first])
+    for second in ways { words.push([first, second]) }
+  }
+
+  for word in words {
+    seen = as_seen(word)
+    var begins_with_it = seen.size >= wanted.size
+    for at, parts in wanted { begins_with_it = begins_with_it and seen[at].has_all(parts) }
+
+    // A column has one line, so the word has to open the second.
+    text = "{letter.text} \{p} {typed_text(word)}"
+    expect (word, is_drafted(text, rules)) == (word, begins_with_it)
   }
 }
 
