@@ -39,5 +39,5 @@
 - Whether a sheet holds all the columns that are left goes by the usual width, even if they're narrowed. Every sheet is taken to be tall enough.
 - A comment stops at any kind of line ending, including a lone CR and Unicode's line and paragraph separators.
 - A letter with a mark on it, such as a dotted letter, is measured as a letter of its own. `#` and `{` can't be letters, even with a mark. Invisible direction marks and byte-order marks aren't letters, and are ignored in both files.
-- A mark that's in an `unstretched` name has to be in the word too. A mark on a ligature belongs to the last letter that it joins. Capitals differ from small letters, and Æ and Œ each join two capitals.
+- A mark that's in an `unstretched` name, or on the letter of `columns-begin-with`, has to be in the word too. If that letter is a ligature, the word has to begin with both that it joins. A mark on a ligature belongs to the last letter that it joins. Capitals differ from small letters, and Æ and Œ each join two capitals.
 - A length can be up to 100 m, and a count in the rules file up to 1,000. These only keep the arithmetic and the memory in range.

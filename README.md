@@ -93,7 +93,8 @@ list every other Name and form yourself.
 A name is found through further marks on its letters, and through composed letters, wide forms and
 ligatures, in the word or in the name. The known ligatures are װ, ױ and ײ (U+05F0 to U+05F2), æ, œ, Æ
 and Œ, and those that Unicode itself takes apart, such as ﭏ and ﬁ. Each counts as the letters that it
-joins, but is still measured, counted and printed as one letter.
+joins, but is still measured, counted and printed as one letter. The letter of `columns-begin-with`
+is found at a word's start in the same way, so a dotted vav is still a vav.
 
 You choose the gaps' names. To give a gap several forms, list them in the order `inside`,
 `line-end`, and then `indent` or `blank-lines`. A later form is a fallback, which is used only where

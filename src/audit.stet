@@ -53,8 +53,7 @@ pub spec fn keeps_gap(above: [Row], first: WrittenWord, is_widened: Bool) -> Boo
 }
 
 spec fn may_open_later_column(first: Word, rules: Rules) -> Bool {
-  letter = rules.opening_letter else return true
-  first.is_head or first.letters[0].text == letter
+  rules.opening_letter is none or first.is_head or first.has_opening_letter
 }
 
 pub spec fn keeps_openings(row: Row, number: Int, rules: Rules) -> Bool {

@@ -92,8 +92,7 @@ pub spec fn height(choice: Break) -> Int {
 // A head opens a column, and so may any word that has the custom's letter.
 pub spec fn may_start(word: Word, lines_above: Int, rules: Rules) -> Bool {
   if lines_above % rules.column.lines != 0 { return not word.is_head }
-  letter = rules.opening_letter else return true
-  word.is_head or lines_above == 0 or word.letters[0].text == letter
+  rules.opening_letter is none or word.is_head or lines_above == 0 or word.has_opening_letter
 }
 
 // The blank lines after this one are in the same column.

@@ -1,4 +1,5 @@
-// Finds an unstretched name in a word, going by what a reader sees and not by how it's typed.
+// Finds an unstretched name in a word, or a column's opening letter at its start, going by what a
+// reader sees and not by how it's typed.
 import unicode
 
 // Each letter in its plain form, with its marks. A ligature counts as the letters that it joins.
@@ -26,13 +27,15 @@ pub fn spell(text: Str) -> Spelling {
   Spelling { letters: unicode.graphemes(plain).map(letter => letter.char_list()) }
 }
 
-// The name's letters stand together in the word. Each has the name's marks, and may have others.
-pub spec fn is_in(name: Spelling, word: Spelling) -> Bool {
-  any start in 0..word.letters.size - name.letters.size + 1 {
-    every at, letter in name.letters {
-      every part in letter { word.letters[start + at].has(part) }
-    }
+// The name's letters stand together from `start`. Each has the name's marks, and may have others.
+pub spec fn is_at(start: Int, name: Spelling, word: Spelling) -> Bool {
+  0 <= start <= word.letters.size - name.letters.size and every at, letter in name.letters {
+    every part in letter { word.letters[start + at].has(part) }
   }
+}
+
+pub spec fn is_in(name: Spelling, word: Spelling) -> Bool {
+  any start in 0..word.letters.size - name.letters.size + 1 { is_at(start, name, word) }
 }
 
 fn Spelling.has_at(self, start: Int, name: Spelling) -> Bool {
@@ -51,4 +54,10 @@ pub fn Spelling.contains(self, name: Spelling) -> Bool {
   }
 
   false
+}
+
+pub fn Spelling.starts_with(self, name: Spelling) -> Bool {
+  claim result == is_at(0, name, self)
+
+  name.letters.size <= @letters.size and @has_at(0, name)
 }

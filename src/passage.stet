@@ -1,12 +1,13 @@
 // The text to be written: words of measured letters, with its section gaps and column heads.
 import unicode
-import ./names
+import ./names { Spelling }
 import ./rules { Gap, Letter, Rules }
 import ./source { Mistake }
 
 pub data Word {
   letters: List<Letter>,
-  source_line: Int,  // where it is in the text file
+  source_line: Int,          // where it is in the text file
+  has_opening_letter: Bool,  // It begins with the custom's letter, however that's typed.
   is_head: Bool = false,
   gap_after: Gap? = none,
   // A refusal waives a head to see whether it's at fault. The word then needn't open a column, but
@@ -66,12 +67,18 @@ pub spec fn is_measured(letters: [Letter], rules: Rules) -> Bool {
   }
 }
 
-fn measure(word: Str, line: Int, rules: Rules) -> List<Letter> {
+spec fn begins_with_opening_letter(letters: [Letter], rules: Rules) -> Bool {
+  letter = rules.opening_letter else return false
+  word = spelling(letters).utf8() else return false
+  word.size <= Size.max_items() and names.is_at(0, names.spell(letter), names.spell(word))
+}
+
+fn measure(word: Str, seen: Spelling, line: Int, rules: Rules) -> List<Letter> {
+  proved require seen == names.spell(word)
   claim if succeeds {
     spelling(result) == word.bytes and is_measured(result, rules)
   }
 
-  seen = names.spell(word)
   is_unstretched = rules.unstretched.any(name => seen.contains(names.spell(name)))
   var letters = List<Letter>(), rest = word
   while not rest.is_empty() {
@@ -120,6 +127,7 @@ spec fn is_as_ruled(word: Word, rules: Rules) -> Bool {
   not is_marker
     and not word.is_waived_head
     and is_measured(word.letters, rules)
+    and word.has_opening_letter == begins_with_opening_letter(word.letters, rules)
     and if word.gap_after is some(gap) {
       gap.name != "head" and rules.gaps.get(gap.name) is some(listed) and gap.forms == listed.forms
     }
@@ -154,6 +162,7 @@ pub fn read(file: Str, rules: Rules) -> List<Word> {
   claim if succeeds { is_reading_of(result, source.lines(file), rules) }
 
   lines = source.lines(file)
+  opening = rules.opening_letter.map(letter => names.spell(letter))
   var words = List<Word>(), is_head = false, marker_line = 0
   for line_at, line in lines {
     invariant every word in words { is_as_ruled(word, rules) }
@@ -169,8 +178,10 @@ pub fn read(file: Str, rules: Rules) -> List<Word> {
       spec earlier = words
       prove tokens_on(line)[..at + 1] == tokens_on(line)[..at] + [token.bytes]
       name = marker_name(token) else {
-        letters = measure(token, line.number, rules)
-        words.push(Word { letters, source_line: line.number, is_head })
+        seen = names.spell(token)
+        letters = measure(token, seen, line.number, rules)
+        has_opening_letter = opening is some(letter) and seen.starts_with(letter)
+        words.push(Word { letters, source_line: line.number, has_opening_letter, is_head })
         prove words.flat_map(word => tokens_of(word))
           == earlier.flat_map(word => tokens_of(word)) + head_marker(is_head) + [token.bytes]
         is_head = false
