@@ -1,7 +1,7 @@
 # Notes
 
 ## Open questions about the spec
-- With `widen-by`, the letters that the ticket says to pick may not be able to hold the line's widening. With `widen-by 5`, 9 mm goes to one letter, which may only have 4 mm to give. That would break rule 2, and another line break would break rule 10. So the letters before them are picked too, one at a time, until they can hold it, and `last N` counts them all. Is that what you want on such a line?
+- Which of a ligature's two letters has a mark that's typed on it? I took it to be the last, as it already was for ﭏ and ﬁ. So ǣ is found as `aē`, and not as `āe`. It only matters if an `unstretched` name, or the letter of `columns-begin-with`, itself has a mark. Should the mark count on either letter?
 
 ## Rules that must always hold
 1. Every letter of my text is in the draft exactly once and in its order, and no word is split.
@@ -25,7 +25,7 @@
 - A line's widening is shared in proportion to the allowances, among all its letters, or with `widen-by` among the picked ones.
 - With `widen-by`, a letter with no allowance, or in an `unstretched` word, is passed over and isn't counted. A picked letter whose part rounds to nothing still counts in `last N` and "share", but `--letters` doesn't list it.
 - "Tightest" and "loosest" go by millimeters of the letters' widening alone, among the full lines that have no gap or are widened. A line with a gap that needs no widening has no figures or marks. Each column marks its own, with all ties, unless they're all alike. The summary gives the whole draft's.
-- Blank lines may end a column but never open one, where they'd look like margin. A head may be indented by a gap before it.
+- Blank lines may end a column but never open one, where they'd look like margin, so they're never split between two. A head may be indented by a gap before it.
 - A gap's largest size may equal its least. One that's below it, or on `line-end` or `blank-lines`, is a mistake in the rules file.
 - A gap at the very start or end of the text, or two in a row, is a mistake in the file.
 - A refusal names one requirement: the first that fails, in the order of lines and gaps, each head, the opening letter, the ending, `width-step` and the parchment. Others may fail once it's mended.
@@ -39,5 +39,5 @@
 - Whether a sheet holds all the columns that are left goes by the usual width, even if they're narrowed. Every sheet is taken to be tall enough.
 - A comment stops at any kind of line ending, including a lone CR and Unicode's line and paragraph separators.
 - A letter with a mark on it, such as a dotted letter, is measured as a letter of its own. `#` and `{` can't be letters, even with a mark. Invisible direction marks and byte-order marks aren't letters, and are ignored in both files.
-- A mark that's in an `unstretched` name, or on the letter of `columns-begin-with`, has to be in the word too. If that letter is a ligature, the word has to begin with both that it joins. A mark on a ligature belongs to the last letter that it joins. Capitals differ from small letters, and Æ and Œ each join two capitals.
+- A mark that's in an `unstretched` name, or on the letter of `columns-begin-with`, has to be in the word too. If that letter is a ligature, the word has to begin with both that it joins. Capitals differ from small letters, and Æ and Œ each join two capitals.
 - A length can be up to 100 m, and a count in the rules file up to 1,000. These only keep the arithmetic and the memory in range.

@@ -160,7 +160,8 @@ These are proved, for any two files that are accepted:
 The proofs stop here:
 - They begin with the files' contents, once those are loaded. They take for granted which characters
   are spaces, line endings or invisible marks, where one letter ends and the next begins, which
-  characters are forms of the same letter, and how digits are read as a length.
+  characters are forms of the same letter, which letters a ligature joins, and how digits are read as
+  a length.
 - "No layout fits" and "no layout is better" count only the layouts that src/layout.stet defines.
   Those are proved to keep your rules. None of them widens a letter or an earlier gap just to use up
   the room for a gap's usual form, so you may be refused where that would have let a fallback in.
