@@ -94,6 +94,8 @@ pub fn group(columns: Size, rules: Rules) -> List<Sheet>? {
     }
 
     invariant is_in_order(used, columns, rules) and are_rooms_left(rooms, used, rules)
+
+    // So far, just the sheets that are too narrow for the fewest columns have been passed over.
     invariant every at, each in rooms {
       (at >= index or each < fewest) and (all_rooms[at] >= fewest or each == all_rooms[at])
     }

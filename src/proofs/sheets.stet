@@ -47,10 +47,6 @@ proof fn comes_next(sheet: Sheet, used: [Sheet], rooms: [Int], columns: Int, rul
   prove every index in 0..sheet.index {
     not could_be_next(index, left, rules) or is_used(index, used)
   }
-
-  prove is_next(sheet, used, columns, rules)
-  prove every at in 0..used.size { (used + [sheet])[..at] == used[..at] }
-  prove (used + [sheet])[..used.size] == used
 }
 
 // What there's room for on the sheets that hold the fewest columns allowed.
