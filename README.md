@@ -96,6 +96,9 @@ and Œ, and those that Unicode itself takes apart, such as ﭏ and ﬁ. Each cou
 joins, but is still measured, counted and printed as one letter. The letter of `columns-begin-with`
 is found at a word's start in the same way, so a dotted vav is still a vav.
 
+A name that you list without marks is found whatever marks the word has. A mark on a ligature belongs
+to its last letter, so ǣ counts as `aē`, and not as `āe`.
+
 You choose the gaps' names. To give a gap several forms, list them in the order `inside`,
 `line-end`, and then `indent` or `blank-lines`. A later form is a fallback, which is used only where
 the line has no room for the earlier ones. Directly before a `{head}`, `inside` never has room.
