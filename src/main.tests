@@ -4,9 +4,35 @@ import ./fixtures { rules_text }
 
 fn with_tool(scene: fn()) { scenarios.run(main, autostart: false, scene) }
 
+// Runs the command once, on files called "rules" and "text" that have these contents.
+fn scribe(rules: Str, text: Str, options: Str = "") -> CommandResult {
+  var ran: CommandResult? = none
+  with_tool(() => {
+    write_file("rules", rules)
+    write_file("text", text)
+    ran = run_command("rules text {options}")
+  })
+
+  ran else panic("the scene was played")
+}
+
+fn printed(guide: Str) -> CommandResult { CommandResult { exit_code: 0, stdout: guide } }
+
+fn refused(reason: Str) -> CommandResult {
+  CommandResult { exit_code: 1, stderr: "scribe: no draft: {reason}\n" }
+}
+
 fn bad_input(message: Str) -> CommandResult {
   CommandResult { exit_code: 2, stderr: "scribe: {message}\n" }
 }
+
+const one_sheet = "sheet 120\nmargin 2\ngutter 3\ncolumns-per-sheet 1 to 4"
+
+// This is written out again, so that it checks the guide's own.
+const key = """
+  Lengths are in millimeters, and [9.00] is a blank of that width. "widen" is what a line's
+  letters gain in all, and "share" is how much of its allowance each of them uses.
+  """
 
 test "a file that can't be used is named" with scenarios {
   with_tool(() => {
@@ -22,69 +48,45 @@ test "a file that can't be used is named" with scenarios {
 }
 
 test "a guide is printed, or else a refusal and no guide" with scenarios {
-  with_tool(() => {
-    write_file("rules", rules_text(3, 2))
-    write_file("text", "aaa aW \{head} b")
-    drafted = run_command("rules text")
-    expect drafted.exit_code == 0 and drafted.stderr == ""
-    expect drafted.stdout.ends_with("head   | b [2.00]\n")
+  drafted = scribe(rules_text(3, 2), "aaa aW \{head} b")
+  expect drafted.exit_code == 0 and drafted.stderr == ""
+  expect drafted.stdout.ends_with("head   | b [2.00]\n")
 
-    write_file("text", "aaa \{head} b")
-    reason = "can't be met, along with the gaps and earlier heads"
-    expect run_command("rules text") == CommandResult {
-      exit_code: 1,
-      stderr: "scribe: no draft: the column opening at 'b' (word 2, on line 1 of the text) {reason}\n",
-    }
-  })
+  expect scribe(rules_text(3, 2), "aaa \{head} b") == refused(
+    "the column opening at 'b' (word 2, on line 1 of the text) can't be met, along with the gaps and earlier heads"
+  )
 }
 
 test "--letters gives the width of each widened letter" with scenarios {
-  with_tool(() => {
-    write_file("rules", rules_text(7, 2))
-    write_file("text", "aw Wb aaa")
-    details = """
-      | aw Wb
-              word 1, letter 2 (w) from 1.00 to 1.50
-              word 2, letter 1 (W) from 1.00 to 2.50
-         2
-      """
-    expect run_command("rules text --letters").stdout.contains(details)
-    expect not run_command("rules text").stdout.contains("word 1")
-  })
-}
-
-const key = """
-  Lengths are in millimeters, and [9.00] is a blank of that width. "widen" is what a line's
-  letters gain in all, and "share" is how much of its allowance each of them uses.
-  """
-
-// Drafts a text in columns that are 20 mm wide. The gaps begin on line 7 of the rules.
-fn run_narrow(lines: Int, gaps: Str, text: Str) -> CommandResult {
-  write_file(
-    "rules",
+  details = """
+    | aw Wb
+            word 1, letter 2 (w) from 1.00 to 1.50
+            word 2, letter 1 (W) from 1.00 to 2.50
+       2
     """
-      column-width 20
-      column-lines {lines}
-      space 1
-      letter a 2 to 5
-      letter b 2
-      letter c 1
-      {gaps}
-      sheet 200
-      margin 5
-      gutter 5
-      columns-per-sheet 1 to 4
-      """,
-  )
-  write_file("text", text)
-  run_command("rules text")
+  expect scribe(rules_text(7, 2), "aw Wb aaa", "--letters").stdout.contains(details)
+  expect not scribe(rules_text(7, 2), "aw Wb aaa").stdout.contains("word 1")
 }
 
-fn refused(reason: Str) -> CommandResult {
-  CommandResult { exit_code: 1, stderr: "scribe: no draft: {reason}\n" }
+// The columns are 20 mm wide, and the gaps begin on line 7.
+fn gap_rules(lines: Int, gaps: Str) -> Text {
+  """
+    column-width 20
+    column-lines {lines}
+    space 1
+    letter a 2 to 5
+    letter b 2
+    letter c 1
+    {gaps}
+    sheet 200
+    margin 5
+    gutter 5
+    columns-per-sheet 1 to 4
+    """
 }
 
 test "a closed gap falls back before a head" with scenarios {
+  rules = gap_rules(1, "gap s inside 4\ngap s indent 4")
   guide = """
     Draft for review: 4 letters, 2 words, 2 lines, 2 columns, 1 sheet.
     {key}
@@ -100,13 +102,11 @@ test "a closed gap falls back before a head" with scenarios {
        1                head   | [4.00] bb [12.00]
 
     """
-  with_tool(() => {
-    ran = run_narrow(1, "gap s inside 4\ngap s indent 4", "aa \{s} \{head} bb")
-    expect ran == CommandResult { exit_code: 0, stdout: guide }
-  })
+  expect scribe(rules, "aa \{s} \{head} bb") == printed(guide)
 }
 
 test "no letter is widened to crowd the line before a head" with scenarios {
+  rules = gap_rules(2, "gap s inside 4\ngap s line-end 4\ngap s indent 4")
   guide = """
     Draft for review: 14 letters, 5 words, 3 lines, 2 columns, 1 sheet.
     Tightest: column 1, line 1, widened by 3.00.
@@ -125,43 +125,31 @@ test "no letter is widened to crowd the line before a head" with scenarios {
        1                head, \{s} inside  | bb [4.00] ab [8.00]
 
     """
-  with_tool(() => {
-    ran = run_narrow(
-      2,
-      "gap s inside 4\ngap s line-end 4\ngap s indent 4",
-      "aaaa bbbb aa \{s} \{head} bb \{s} ab",
-    )
-    expect ran == CommandResult { exit_code: 0, stdout: guide }
-  })
+  expect scribe(rules, "aaaa bbbb aa \{s} \{head} bb \{s} ab") == printed(guide)
 }
 
 test "a head is named if the gap before it can only be inside a line" with scenarios {
-  with_tool(() => {
-    expect run_narrow(1, "gap s inside 4", "aa \{s} \{head} bb") == refused(
-      "the column opening at 'bb' (word 2, on line 1 of the text) can't be met, along with the gaps and earlier heads"
-    )
-  })
+  expect scribe(gap_rules(1, "gap s inside 4"), "aa \{s} \{head} bb") == refused(
+    "the column opening at 'bb' (word 2, on line 1 of the text) can't be met, along with the gaps and earlier heads"
+  )
 }
 
 const closed_gap = "gap s inside 4 to 6\ngap s indent 4 to 6"
 
 test "a gap is named if its largest size leaves a line that can't be filled" with scenarios {
-  with_tool(() => {
-    first = "'bb' (word 1, on line 1 of the text)"
-    expect run_narrow(4, closed_gap, "bb \{s} bb bbbbb") == refused(
-      "the gap \{s} after {first} can't be met: once it's written as you allow, no line can be filled within the letters' limits, starting at {first}"
-    )
-  })
+  first = "'bb' (word 1, on line 1 of the text)"
+  expect scribe(gap_rules(4, closed_gap), "bb \{s} bb bbbbb") == refused(
+    "the gap \{s} after {first} can't be met: once it's written as you allow, no line can be filled within the letters' limits, starting at {first}"
+  )
 }
 
 test "a largest size below the least is a mistake in the rules" with scenarios {
-  with_tool(() => {
-    expect run_narrow(4, "gap s inside 6 to 4", "aa \{s} bb")
-      == bad_input("rules, line 7: the gap's largest size is below its least")
-  })
+  expect scribe(gap_rules(4, "gap s inside 6 to 4"), "aa \{s} bb")
+    == bad_input("rules, line 7: the gap's largest size is below its least")
 }
 
 test "a line that's widened beside a gap shows its figures and marks" with scenarios {
+  rules = gap_rules(4, closed_gap)
   guide = """
     Draft for review: 26 letters, 8 words, 4 lines, 1 column, 1 sheet.
     Tightest: column 1, line 2, widened by 1.00.
@@ -178,13 +166,11 @@ test "a line that's widened beside a gap shows its figures and marks" with scena
        4                \{s} inside           | aaaaa [4.00] bb [2.00]
 
     """
-  with_tool(() => {
-    ran = run_narrow(4, closed_gap, "aa \{s} bb aaaaa bbbb abb \{s} abc aaaaa \{s} bb")
-    expect ran == CommandResult { exit_code: 0, stdout: guide }
-  })
+  expect scribe(rules, "aa \{s} bb aaaaa bbbb abb \{s} abc aaaaa \{s} bb") == printed(guide)
 }
 
 test "a line whose gaps take its spare room has no figures or marks" with scenarios {
+  rules = gap_rules(4, "gap p indent 2 to 3\ngap s inside 2 to 10")
   guide = """
     Draft for review: 21 letters, 7 words, 5 lines, 2 columns, 1 sheet.
     Tightest: column 1, line 4, widened by 2.00.
@@ -205,17 +191,11 @@ test "a line whose gaps take its spare room has no figures or marks" with scenar
        1                       | bbbbbbb [6.00]
 
     """
-  with_tool(() => {
-    ran = run_narrow(
-      4,
-      "gap p indent 2 to 3\ngap s inside 2 to 10",
-      "bb \{p} ab \{s} bb bbbbb \{p} aa \{s} c bbbbbbb",
-    )
-    expect ran == CommandResult { exit_code: 0, stdout: guide }
-  })
+  expect scribe(rules, "bb \{p} ab \{s} bb bbbbb \{p} aa \{s} c bbbbbbb") == printed(guide)
 }
 
 test "widening beside a gap counts toward evenness" with scenarios {
+  rules = gap_rules(4, "gap s inside 4 to 5")
   guide = """
     Draft for review: 20 letters, 7 words, 3 lines, 1 column, 1 sheet.
     Tightest: column 1, line 1, widened by 2.00.
@@ -231,32 +211,24 @@ test "widening beside a gap counts toward evenness" with scenarios {
        3                                     | bbbbbbb [6.00]
 
     """
-  with_tool(() => {
-    ran = run_narrow(4, "gap s inside 4 to 5", "aaa bb aaa c \{s} aa aa bbbbbbb")
-    expect ran == CommandResult { exit_code: 0, stdout: guide }
-  })
+  expect scribe(rules, "aaa bb aaa c \{s} aa aa bbbbbbb") == printed(guide)
 }
 
-// Drafts a text in columns that are usually 12 mm wide, and may be narrowed to 10 or 8.
-fn run_narrowing(more: Str, text: Str, lines: Int = 2, sheet: Int = 120) -> CommandResult {
-  write_file(
-    "rules",
+// The columns are usually 12 mm wide, and may be narrowed to 10 or 8.
+fn narrowing_rules(more: Str, lines: Int = 2, sheet: Int = 120) -> Text {
+  """
+    column-width 12
+    column-lines {lines}
+    space 1
+    letter a 1 to 2
+    letter b 2
+    sheet {sheet}
+    margin 2
+    gutter 3
+    columns-per-sheet 1 to 6
+    narrow-widths 10 8
+    {more}
     """
-      column-width 12
-      column-lines {lines}
-      space 1
-      letter a 1 to 2
-      letter b 2
-      sheet {sheet}
-      margin 2
-      gutter 3
-      columns-per-sheet 1 to 6
-      narrow-widths 10 8
-      {more}
-      """,
-  )
-  write_file("text", text)
-  run_command("rules text")
 }
 
 test "a column is narrowed to bring a word to the head of the next" with scenarios {
@@ -280,13 +252,11 @@ test "a column is narrowed to bring a word to the head of the next" with scenari
        2                       | baa aba [3.00]
 
     """
-  with_tool(() => {
-    ran = run_narrowing("", "ab ab aaa a \{head} ba aa b baa aba")
-    expect ran == CommandResult { exit_code: 0, stdout: guide }
-  })
+  expect scribe(narrowing_rules(""), "ab ab aaa a \{head} ba aa b baa aba") == printed(guide)
 }
 
 test "no column is narrowed just for evenness" with scenarios {
+  rules = narrowing_rules("end-on-last-line")
   guide = """
     Draft for review: 20 letters, 9 words, 4 lines, 2 columns, 1 sheet.
     Tightest: column 1, line 2, widened by 1.00.
@@ -306,13 +276,11 @@ test "no column is narrowed just for evenness" with scenarios {
        2                       | aaa [9.00]
 
     """
-  with_tool(() => {
-    ran = run_narrowing("end-on-last-line", "baa aaa aab ab b aab a a aaa")
-    expect ran == CommandResult { exit_code: 0, stdout: guide }
-  })
+  expect scribe(rules, "baa aaa aab ab b aab a a aaa") == printed(guide)
 }
 
 test "narrow-freely narrows a column for evenness" with scenarios {
+  rules = narrowing_rules("end-on-last-line\nnarrow-freely")
   guide = """
     Draft for review: 20 letters, 9 words, 4 lines, 2 columns, 1 sheet.
     Narrowed: 1 column.
@@ -333,13 +301,11 @@ test "narrow-freely narrows a column for evenness" with scenarios {
        2                       | aaa [9.00]
 
     """
-  with_tool(() => {
-    ran = run_narrowing("end-on-last-line\nnarrow-freely", "baa aaa aab ab b aab a a aaa")
-    expect ran == CommandResult { exit_code: 0, stdout: guide }
-  })
+  expect scribe(rules, "baa aaa aab ab b aab a a aaa") == printed(guide)
 }
 
 test "columns widen again by no more than the step" with scenarios {
+  rules = narrowing_rules("width-step 2")
   guide = """
     Draft for review: 28 letters, 12 words, 5 lines, 3 columns, 1 sheet.
     Narrowed: 2 columns.
@@ -364,13 +330,14 @@ test "columns widen again by no more than the step" with scenarios {
        1                head   | a aa baa [3.00]
 
     """
-  with_tool(() => {
-    ran = run_narrowing("width-step 2", "aaa aab a bbb baa aaa a abb bb \{head} a aa baa")
-    expect ran == CommandResult { exit_code: 0, stdout: guide }
-  })
+  expect scribe(rules, "aaa aab a bbb baa aaa a abb bb \{head} a aa baa") == printed(guide)
 }
 
 test "gaps and blank lines go by the width of their own column" with scenarios {
+  rules = narrowing_rules(
+    "gap p line-end 3\ngap p blank-lines 1\ngap s inside 3 to 4\ngap s indent 3 to 4",
+    lines: 3,
+  )
   guide = """
     Draft for review: 23 letters, 10 words, 6 lines, 2 columns, 1 sheet.
     Narrowed: 1 column.
@@ -393,64 +360,42 @@ test "gaps and blank lines go by the width of their own column" with scenarios {
        3                                             | bab [7.00]
 
     """
-  with_tool(() => {
-    ran = run_narrowing(
-      "gap p line-end 3\ngap p blank-lines 1\ngap s inside 3 to 4\ngap s indent 3 to 4",
-      "bba aaa a ba aa \{p} \{head} bab a \{s} aaa aa bab",
-      lines: 3,
-    )
-    expect ran == CommandResult { exit_code: 0, stdout: guide }
-  })
+  expect scribe(rules, "bba aaa a ba aa \{p} \{head} bab a \{s} aaa aa bab") == printed(guide)
 }
 
 test "the step is named if it's all that stands in the way" with scenarios {
-  with_tool(() => {
-    expect run_narrowing("width-step 1", "aba ba aaa b \{head} aa aba b aa ba") == refused(
-      "width-step can't be met: every layout has two neighboring columns that differ by more"
-    )
-  })
+  expect scribe(narrowing_rules("width-step 1"), "aba ba aaa b \{head} aa aba b aa ba") == refused(
+    "width-step can't be met: every layout has two neighboring columns that differ by more"
+  )
 }
 
 test "a sheet holds no more columns for their being narrowed" with scenarios {
-  with_tool(() => {
-    expect run_narrowing("", "ab ab aaa a \{head} ba aa b baa aba", sheet: 30) == refused(
-      "there isn't enough parchment: the shortest layout has 2 columns, and the sheets hold 1"
-    )
-  })
+  expect scribe(narrowing_rules("", sheet: 30), "ab ab aaa a \{head} ba aa b baa aba") == refused(
+    "there isn't enough parchment: the shortest layout has 2 columns, and the sheets hold 1"
+  )
 }
 
 test "a narrow width that isn't below the usual one is a mistake in the rules" with scenarios {
-  with_tool(() => {
-    write_file("rules", "narrow-widths 10 12\n{rules_text(12, 2)}")
-    write_file("text", "ab ab aaa a \{head} ba aa b baa aba")
-    expect run_command("rules text")
-      == bad_input("rules: narrow-widths has 12.00, which isn't below column-width")
-  })
+  expect scribe("narrow-widths 10 12\n{rules_text(12, 2)}", "ab ab aaa a \{head} ba aa b baa aba")
+    == bad_input("rules: narrow-widths has 12.00, which isn't below column-width")
 }
 
-// Drafts a text in columns that are 20 mm wide. The settings begin on the rules' first line.
-fn run_widening(settings: Str, text: Str, options: Str = "--letters") -> CommandResult {
-  write_file(
-    "rules",
+// The columns are 20 mm wide, and the settings begin on line 1.
+fn widening_rules(settings: Str) -> Text {
+  """
+    {settings}
+    column-width 20
+    column-lines 3
+    space 1
+    letter a 1 to 5
+    letter b 2
+    letter c 1 to 9
+    {one_sheet}
     """
-      {settings}
-      column-width 20
-      column-lines 3
-      space 1
-      letter a 1 to 5
-      letter b 2
-      letter c 1 to 9
-      sheet 120
-      margin 2
-      gutter 3
-      columns-per-sheet 1 to 4
-      """,
-  )
-  write_file("text", text)
-  run_command("rules text {options}")
 }
 
 test "widen-by widens a line's last letters, and the notes count them" with scenarios {
+  rules = widening_rules("widen-by 2")
   guide = """
     Draft for review: 30 letters, 9 words, 3 lines, 1 column, 1 sheet.
     Tightest: column 1, line 2, widened by 5.00.
@@ -471,13 +416,11 @@ test "widen-by widens a line's last letters, and the notes count them" with scen
        3                                  | aabaa ab baa [5.00]
 
     """
-  with_tool(() => {
-    ran = run_widening("widen-by 2", "baaa baaa aa baab abaa aa aabaa ab baa")
-    expect ran == CommandResult { exit_code: 0, stdout: guide }
-  })
+  expect scribe(rules, "baaa baaa aa baab abaa aa aabaa ab baa", "--letters") == printed(guide)
 }
 
 test "the picked letters are counted without --letters too" with scenarios {
+  rules = widening_rules("widen-by 2")
   guide = """
     Draft for review: 30 letters, 9 words, 3 lines, 1 column, 1 sheet.
     Tightest: column 1, line 2, widened by 5.00.
@@ -493,13 +436,11 @@ test "the picked letters are counted without --letters too" with scenarios {
        3                                  | aabaa ab baa [5.00]
 
     """
-  with_tool(() => {
-    ran = run_widening("widen-by 2", "baaa baaa aa baab abaa aa aabaa ab baa", options: "")
-    expect ran == CommandResult { exit_code: 0, stdout: guide }
-  })
+  expect scribe(rules, "baaa baaa aa baab abaa aa aabaa ab baa") == printed(guide)
 }
 
 test "one letter takes a small widening, and a line with none has no count" with scenarios {
+  rules = widening_rules("widen-by 2")
   guide = """
     Draft for review: 33 letters, 9 words, 3 lines, 1 column, 1 sheet.
     Tightest: column 1, line 1, widened by 0.00.
@@ -516,13 +457,11 @@ test "one letter takes a small widening, and a line with none has no count" with
        3                                 | aa baab aaba [5.00]
 
     """
-  with_tool(() => {
-    ran = run_widening("widen-by 2", "ba bbbab bbb abbaa bbaa aaaa aa baab aaba")
-    expect ran == CommandResult { exit_code: 0, stdout: guide }
-  })
+  expect scribe(rules, "ba bbbab bbb abbaa bbaa aaaa aa baab aaba", "--letters") == printed(guide)
 }
 
 test "every letter that may widen is picked if there are too few" with scenarios {
+  rules = widening_rules("widen-by 0.5")
   guide = """
     Draft for review: 20 letters, 5 words, 2 lines, 1 column, 1 sheet.
     Tightest: column 1, line 1, widened by 3.00.
@@ -539,13 +478,11 @@ test "every letter that may widen is picked if there are too few" with scenarios
        2                        | ababb bba aba [1.00]
 
     """
-  with_tool(() => {
-    ran = run_widening("widen-by 0.5", "bbbb aabbb ababb bba aba")
-    expect ran == CommandResult { exit_code: 0, stdout: guide }
-  })
+  expect scribe(rules, "bbbb aabbb ababb bba aba", "--letters") == printed(guide)
 }
 
 test "the picked letters share in proportion to their allowances" with scenarios {
+  rules = widening_rules("widen-by 2.5")
   guide = """
     Draft for review: 22 letters, 6 words, 2 lines, 1 column, 1 sheet.
     Tightest: column 1, line 1, widened by 6.00.
@@ -562,13 +499,11 @@ test "the picked letters share in proportion to their allowances" with scenarios
        2                        | ccabc abca cca [4.00]
 
     """
-  with_tool(() => {
-    ran = run_widening("widen-by 2.5", "aab ca bacac ccabc abca cca")
-    expect ran == CommandResult { exit_code: 0, stdout: guide }
-  })
+  expect scribe(rules, "aab ca bacac ccabc abca cca", "--letters") == printed(guide)
 }
 
 test "no letter of an unstretched word is picked" with scenarios {
+  rules = widening_rules("unstretched aba\nwiden-by 2")
   guide = """
     Draft for review: 22 letters, 6 words, 2 lines, 1 column, 1 sheet.
     Tightest: column 1, line 1, widened by 5.00.
@@ -585,13 +520,13 @@ test "no letter of an unstretched word is picked" with scenarios {
        2                        | aaba abaa abab [2.00]
 
     """
-  with_tool(() => {
-    ran = run_widening("unstretched aba\nwiden-by 2", "aa abbaa aba aaba abaa abab")
-    expect ran == CommandResult { exit_code: 0, stdout: guide }
-  })
+  expect scribe(rules, "aa abbaa aba aaba abaa abab", "--letters") == printed(guide)
 }
 
 test "the count comes after heads and gaps, in narrowed columns too" with scenarios {
+  rules = widening_rules(
+    "gap s inside 3 to 4\ngap s indent 3 to 4\nnarrow-widths 18\nnarrow-freely\nwiden-by 1"
+  )
   guide = """
     Draft for review: 47 letters, 12 words, 6 lines, 2 columns, 1 sheet.
     Narrowed: 2 columns.
@@ -629,16 +564,15 @@ test "the count comes after heads and gaps, in narrowed columns too" with scenar
        3                                                   | aaba [13.00]
 
     """
-  with_tool(() => {
-    ran = run_widening(
-      "gap s inside 3 to 4\ngap s indent 3 to 4\nnarrow-widths 18\nnarrow-freely\nwiden-by 1",
-      "aabaa ababa aa abaa ab abaa \{head} baba \{s} aaaab baaab aba aaab aaba",
-    )
-    expect ran == CommandResult { exit_code: 0, stdout: guide }
-  })
+  expect scribe(
+    rules,
+    "aabaa ababa aa abaa ab abaa \{head} baba \{s} aaaab baaab aba aaab aaba",
+    "--letters",
+  ) == printed(guide)
 }
 
 test "the count takes in the letters that are added to keep within the limits" with scenarios {
+  rules = widening_rules("widen-by 5")
   guide = """
     Draft for review: 18 letters, 4 words, 2 lines, 1 column, 1 sheet.
     Tightest: column 1, line 1, widened by 6.00.
@@ -655,23 +589,12 @@ test "the count takes in the letters that are added to keep within the limits" w
        2                        | aaaaaaaa [12.00]
 
     """
-  with_tool(() => {
-    ran = run_widening("widen-by 5", "baaa baaa aa aaaaaaaa")
-    expect ran == CommandResult { exit_code: 0, stdout: guide }
-  })
+  expect scribe(rules, "baaa baaa aa aaaaaaaa", "--letters") == printed(guide)
 }
 
 test "widen-by 0 is a mistake in the rules" with scenarios {
-  with_tool(() => {
-    expect run_widening("widen-by 0", "baaa baaa aa baab abaa aa aabaa ab baa", options: "")
-      == bad_input("rules, line 1: this width can't be 0")
-  })
-}
-
-fn run_files(rules: Str, text: Str, options: Str = "") -> CommandResult {
-  write_file("rules", rules)
-  write_file("text", text)
-  run_command("rules text {options}")
+  expect scribe(widening_rules("widen-by 0"), "baaa baaa aa baab abaa aa aabaa ab baa")
+    == bad_input("rules, line 1: this width can't be 0")
 }
 
 test "a Name that's typed with a Yiddish ligature isn't widened" with scenarios {
@@ -690,10 +613,7 @@ test "a Name that's typed with a Yiddish ligature isn't widened" with scenarios 
     letter ײ 2
     unstretched יהוה
     unstretched יי
-    sheet 120
-    margin 2
-    gutter 3
-    columns-per-sheet 1 to 4
+    {one_sheet}
     """
   guide = """
     Draft for review: 13 letters, 4 words, 2 lines, 1 column, 1 sheet.
@@ -710,10 +630,7 @@ test "a Name that's typed with a Yiddish ligature isn't widened" with scenarios 
        2                       | האמר [16.00]
 
     """
-  with_tool(() => {
-    ran = run_files(rules, "ױהוה אמר לײ האמר", "--letters")
-    expect ran == CommandResult { exit_code: 0, stdout: guide }
-  })
+  expect scribe(rules, "ױהוה אמר לײ האמר", "--letters") == printed(guide)
 }
 
 test "a Latin ligature counts as two letters, in the word or in the name" with scenarios {
@@ -731,10 +648,7 @@ test "a Latin ligature counts as two letters, in the word or in the name" with s
     letter œ 2
     unstretched coeli
     unstretched læ
-    sheet 120
-    margin 2
-    gutter 3
-    columns-per-sheet 1 to 4
+    {one_sheet}
     """
   guide = """
     Draft for review: 24 letters, 5 words, 2 lines, 1 column, 1 sheet.
@@ -751,13 +665,8 @@ test "a Latin ligature counts as two letters, in the word or in the name" with s
        2                       | cœlicola [15.00]
 
     """
-  with_tool(() => {
-    ran = run_files(rules, "cœli lae ælia coeli cœlicola", "--letters")
-    expect ran == CommandResult { exit_code: 0, stdout: guide }
-  })
+  expect scribe(rules, "cœli lae ælia coeli cœlicola", "--letters") == printed(guide)
 }
-
-const one_sheet = "sheet 120\nmargin 2\ngutter 3\ncolumns-per-sheet 1 to 4"
 
 test "a line that can only start in a narrowed column is said to be in one" with scenarios {
   rules = """
@@ -769,11 +678,9 @@ test "a line that can only start in a narrowed column is said to be in one" with
     {one_sheet}
     narrow-widths 8
     """
-  with_tool(() => {
-    expect run_files(rules, "a bbb") == refused(
-      "no line can be filled within the letters' limits, starting at 'bbb' (word 2, on line 1 of the text), in a column narrowed to 8.00"
-    )
-  })
+  expect scribe(rules, "a bbb") == refused(
+    "no line can be filled within the letters' limits, starting at 'bbb' (word 2, on line 1 of the text), in a column narrowed to 8.00"
+  )
 }
 
 test "a line after a gap is given the widest column that it can start in" with scenarios {
@@ -788,12 +695,10 @@ test "a line after a gap is given the widest column that it can start in" with s
     narrow-widths 8 10
     {one_sheet}
     """
-  with_tool(() => {
-    expect run_files(rules, "a \{s} b bbb bbb") == refused(
-      "the gap \{s} after 'a' (word 1, on line 1 of the text) can't be met: once it's written as you allow, "
-        + "no line can be filled within the letters' limits, starting at 'bbb' (word 3, on line 1 of the text), in a column narrowed to 10.00"
-    )
-  })
+  expect scribe(rules, "a \{s} b bbb bbb") == refused(
+    "the gap \{s} after 'a' (word 1, on line 1 of the text) can't be met: once it's written as you allow, "
+      + "no line can be filled within the letters' limits, starting at 'bbb' (word 3, on line 1 of the text), in a column narrowed to 10.00"
+  )
 }
 
 test "a small sheet is used if it holds the whole text" with scenarios {
@@ -825,10 +730,7 @@ test "a small sheet is used if it holds the whole text" with scenarios {
        1                       | aa [2.00]
 
     """
-  with_tool(() => {
-    ran = run_files(rules, "aa aa")
-    expect ran == CommandResult { exit_code: 0, stdout: guide }
-  })
+  expect scribe(rules, "aa aa") == printed(guide)
 }
 
 test "a sheet that was passed over is the last, ahead of later ones" with scenarios {
@@ -877,10 +779,7 @@ test "a sheet that was passed over is the last, ahead of later ones" with scenar
        1                       | aa [2.00]
 
     """
-  with_tool(() => {
-    ran = run_files(rules, "aa aa aa aa aa")
-    expect ran == CommandResult { exit_code: 0, stdout: guide }
-  })
+  expect scribe(rules, "aa aa aa aa aa") == printed(guide)
 }
 
 test "a column may open with a marked or joined form of the custom's letter" with scenarios {
@@ -893,10 +792,7 @@ test "a column may open with a marked or joined form of the custom's letter" wit
     letter æ 5
     letter b 5
     columns-begin-with a
-    sheet 120
-    margin 2
-    gutter 3
-    columns-per-sheet 1 to 4
+    {one_sheet}
     """
   guide = """
     Draft for review: 8 letters, 4 words, 4 lines, 4 columns, 1 sheet.
@@ -923,8 +819,5 @@ test "a column may open with a marked or joined form of the custom's letter" wit
        1                       | ab [1.00]
 
     """
-  with_tool(() => {
-    ran = run_files(rules, "ba a\u{307}b æb ab")
-    expect ran == CommandResult { exit_code: 0, stdout: guide }
-  })
+  expect scribe(rules, "ba a\u{307}b æb ab") == printed(guide)
 }
