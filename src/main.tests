@@ -68,3 +68,56 @@ test "--letters gives the width of each widened letter" with scenarios {
   expect scribe(rules_text(7, 2), "aw Wb aaa", "--letters").stdout.contains(details)
   expect not scribe(rules_text(7, 2), "aw Wb aaa").stdout.contains("word 1")
 }
+
+test "an editor's invisible marks and line endings are ignored in a Hebrew text" with scenarios {
+  rules = """
+    column-width 12
+    column-lines 3
+    space 1
+    letter א 3
+    letter ב 3
+    gap ס inside 4
+    gap ס indent 4
+    {one_sheet}
+    """
+  guide = """
+    Draft for review: 4 letters, 2 words, 2 lines, 1 column, 1 sheet.
+    {key}
+
+    Sheet 1 is number 1 in your list, 120.00 wide. It has 1 column, with 104.00 to spare.
+
+    Column 1
+    line  widen  share  notes                  | text
+       1                \{ס} indent (fallback)  | אב [6.00]
+       2                                       | \u{200f}[4.00] בא [2.00]
+
+    """
+  expect scribe(rules, "\u{feff}# a note\r\nאב\u{200f} \{ס}\r\nבא\r\n") == printed(guide)
+}
+
+test "a word that's wider than a column is refused, with its line in the text" with scenarios {
+  rules = """
+    column-width 8
+    column-lines 3
+    space 1
+    letter a 1 to 3
+    letter b 2
+    {one_sheet}
+    """
+  expect scribe(rules, "ab\nbbbbb\n") == refused(
+    "'bbbbb' (word 2, on line 2 of the text) is 10.00 mm wide, which is more than a column"
+  )
+}
+
+test "a letter that isn't measured is a mistake in the text" with scenarios {
+  rules = """
+    column-width 8
+    column-lines 3
+    space 1
+    letter a 1 to 3
+    letter b 2
+    {one_sheet}
+    """
+  expect scribe(rules, "ab\naxb\n")
+    == bad_input("text, line 2: the rules give no width for 'x' (U+0078), in 'axb'")
+}

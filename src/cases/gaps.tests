@@ -1,6 +1,6 @@
-// Runs the whole command on section gaps: their fallbacks before a head, and their largest sizes.
+// Runs the whole command on section gaps: their forms, their fallbacks and their largest sizes.
 import server/scenarios
-import /src/main { bad_input, key, printed, refused, scribe }
+import /src/main { bad_input, key, one_sheet, printed, refused, scribe }
 
 // The columns are 20 mm wide, and the gaps begin on line 7.
 fn gap_rules(lines: Int, gaps: Str) -> Text {
@@ -146,4 +146,50 @@ test "widening beside a gap counts toward evenness" with scenarios {
 
     """
   expect scribe(rules, "aaa bb aaa c \{s} aa aa bbbbbbb") == printed(guide)
+}
+
+test "blank lines may end a column" with scenarios {
+  rules = """
+    column-width 8
+    column-lines 3
+    space 1
+    letter a 1 to 3
+    letter b 2
+    gap book blank-lines 2
+    {one_sheet}
+    """
+  guide = """
+    Draft for review: 4 letters, 2 words, 4 lines, 2 columns, 1 sheet.
+    {key}
+
+    Sheet 1 is number 1 in your list, 120.00 wide. It has 2 columns, with 97.00 to spare.
+
+    Column 1
+    line  widen  share  notes               | text
+       1                \{book} blank-lines  | ab [5.00]
+       2                                    | [8.00]
+       3                                    | [8.00]
+
+    Column 2
+    line  widen  share  notes  | text
+       1                       | ba [5.00]
+
+    """
+  expect scribe(rules, "ab \{book} ba\n") == printed(guide)
+}
+
+test "a gap is named if there's no room for any of its forms" with scenarios {
+  rules = """
+    column-width 8
+    column-lines 3
+    space 1
+    letter a 1 to 3
+    letter b 2
+    gap p inside 3
+    gap p line-end 3
+    {one_sheet}
+    """
+  expect scribe(rules, "bbb \{p} ab\n") == refused(
+    "the gap \{p} after 'bbb' (word 1, on line 1 of the text) can't be met: there's no room for inside or line-end"
+  )
 }

@@ -1,6 +1,6 @@
-// Runs the whole command on names and opening letters that are typed with marks or ligatures.
+// Runs the whole command on unstretched names and the letter that columns begin with.
 import server/scenarios
-import /src/main { key, one_sheet, printed, scribe }
+import /src/main { key, one_sheet, printed, refused, scribe }
 
 test "a Name that's typed with a Yiddish ligature isn't widened" with scenarios {
   rules = """
@@ -111,4 +111,53 @@ test "a column may open with a marked or joined form of the custom's letter" wit
 
     """
   expect scribe(rules, "ba a\u{307}b æb ab") == printed(guide)
+}
+
+test "a mark on a ligature belongs to its last letter" with scenarios {
+  rules = """
+    column-width 12
+    column-lines 3
+    space 1
+    letter a 1
+    letter e 1
+    letter ā 1
+    letter ē 1
+    letter ǣ 2
+    letter b 2 to 6
+    letter c 2 to 6
+    unstretched baē
+    unstretched cāe
+    {one_sheet}
+    """
+  guide = """
+    Draft for review: 8 letters, 3 words, 2 lines, 1 column, 1 sheet.
+    Tightest: column 1, line 1, widened by 3.00.
+    Loosest: column 1, line 1, widened by 3.00.
+    {key}
+
+    Sheet 1 is number 1 in your list, 120.00 wide. It has 1 column, with 104.00 to spare.
+
+    Column 1
+    line  widen  share  notes  | text
+       1   3.00    75%         | bǣ cǣ
+            word 2, letter 1 (c) from 2.00 to 5.00
+       2                       | aaaa [8.00]
+
+    """
+  expect scribe(rules, "bǣ cǣ aaaa\n", "--letters") == printed(guide)
+}
+
+test "the custom's letter is named if a column can't begin with it" with scenarios {
+  rules = """
+    column-width 8
+    column-lines 1
+    space 1
+    letter a 1 to 3
+    letter b 2
+    columns-begin-with a
+    {one_sheet}
+    """
+  expect scribe(rules, "bbbb abbb bb\n") == refused(
+    "columns-begin-with a can't be met: no layout that keeps it gets past 'abbb' (word 2, on line 1 of the text)"
+  )
 }

@@ -218,3 +218,33 @@ test "widen-by 0 is a mistake in the rules" with scenarios {
   expect scribe(widening_rules("widen-by 0"), "baaa baaa aa baab abaa aa aabaa ab baa")
     == bad_input("rules, line 1: this width can't be 0")
 }
+
+test "letters are added to the pick until they can just hold the widening" with scenarios {
+  rules = """
+    column-width 16
+    column-lines 3
+    space 1
+    letter a 1 to 3
+    letter b 2
+    widen-by 4
+    {one_sheet}
+    """
+  guide = """
+    Draft for review: 13 letters, 3 words, 2 lines, 1 column, 1 sheet.
+    Tightest: column 1, line 1, widened by 6.00.
+    Loosest: column 1, line 1, widened by 6.00.
+    {key}
+
+    Sheet 1 is number 1 in your list, 120.00 wide. It has 1 column, with 100.00 to spare.
+
+    Column 1
+    line  widen  share  notes   | text
+       1   6.00   100%  last 3  | baa baaa
+            word 2, letter 2 (a) from 1.00 to 3.00
+            word 2, letter 3 (a) from 1.00 to 3.00
+            word 2, letter 4 (a) from 1.00 to 3.00
+       2                        | bbbbbb [4.00]
+
+    """
+  expect scribe(rules, "baa baaa bbbbbb\n", "--letters") == printed(guide)
+}
