@@ -1,8 +1,6 @@
-import ./fixtures { small_rules, words_of }
+import ./fixtures { rules_of, small_rules, words_of }
 import ./model
-import ./passage
 import ./refusal
-import ./rules_file
 
 test "a draft has its rows and the sheets for them" {
   parchment = "sheet 15 x 2\nmargin 2\ngutter 1\ncolumns-per-sheet 1 to 8"
@@ -18,8 +16,8 @@ test "every layout that's found can be written" {
   mix = each(model.mixes)
   for seed in 0..2000 {
     case = model.random_case(seed, mix)
-    rules = rules_file.read(case.rules_file())
-    draft = make(passage.read(case.text_file(), rules), rules) catch _ {
+    rules = rules_of(case.rules_file())
+    draft = make(words_of(case.text_file(), rules), rules) catch _ {
       expect case.layouts().is_empty()
       continue
     }
@@ -31,7 +29,7 @@ test "every layout that's found can be written" {
 
 // The refusal, or all of the draft except which letters take each line's widening.
 fn outline(text: Str, settings: Str) -> Text {
-  rules = rules_file.read(settings) catch e { panic("{e.message}") }
+  rules = rules_of(settings)
   words = words_of(text, rules)
   draft = make(words, rules) catch no_plan {
     return refusal.diagnose(no_plan, words, rules).message(words, rules)

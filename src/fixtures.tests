@@ -24,13 +24,17 @@ pub fn rules_text(
   "column-width {width}\ncolumn-lines {lines}\n{alphabet}\n{more}\n{parchment}"
 }
 
+pub fn rules_of(file: Str) -> Rules {
+  rules_file.read(file) catch e { panic("{e.message}") }
+}
+
 pub fn small_rules(
   width: Int,
   lines: Int,
   more: Str = "",
   parchment: Str = plenty_of_parchment,
 ) -> Rules {
-  rules_file.read(rules_text(width, lines, more, parchment)) catch e { panic("{e.message}") }
+  rules_of(rules_text(width, lines, more, parchment))
 }
 
 pub fn words_of(text: Str, rules: Rules) -> List<Word> {

@@ -1,7 +1,6 @@
 import ./draft
-import ./fixtures { small_rules, words_of }
+import ./fixtures { rules_of, small_rules, words_of }
 import ./model { Case, GapForm }
-import ./rules_file
 
 fn refusal_for(words: [Word], rules: Rules) -> Refusal? {
   _ = draft.make(words, rules) catch no_plan { return diagnose(no_plan, words, rules) }
@@ -32,7 +31,7 @@ test "names a gap that's too large for any line or column" {
 }
 
 fn rules_with_gap(inside: Int) -> Rules {
-  rules_file.read("""
+  rules_of("""
     column-width 10
     column-lines 5
     space 1
@@ -41,9 +40,7 @@ fn rules_with_gap(inside: Int) -> Rules {
     gap s inside {inside}
     gap s line-end 1
     {fixtures.plenty_of_parchment}
-    """) catch e {
-    panic("{e.message}")
-  }
+    """)
 }
 
 test "names the gap that leaves a line that can't be filled" {
@@ -221,7 +218,7 @@ fn Case.at_fault(self, most_columns: Int) -> Text {
 
 fn named(case: Case, most_columns: Int) -> Text {
   parchment = "sheet 1000\nmargin 2\ngutter 1\ncolumns-per-sheet 1 to {most_columns}"
-  rules = rules_file.read(case.rules_file(parchment)) catch e { panic("{e.message}") }
+  rules = rules_of(case.rules_file(parchment))
   words = words_of(case.text_file(), rules)
   reason = refusal_for(words, rules) else return "nothing"
 

@@ -1,12 +1,11 @@
 // Scribes copy the sample's rules, so these check what the rules protect.
-import ./fixtures { words_of }
-import ./rules_file
+import ./fixtures { rules_of, words_of }
 
 const sample_rules: Str = embed "../examples/rules.txt"
 
 // The words of a text that have a letter that the sample's rules let widen.
 fn words_that_may_widen(text: Str) -> List<Text> {
-  words = words_of(text, rules_file.read(sample_rules))
+  words = words_of(text, rules_of(sample_rules))
   words.filter(word => word.allowance() > 0).map(word => word.text())
 }
 
@@ -17,7 +16,7 @@ test "neither Name may widen in the first commandment" {
 
 test "neither Name may widen, whatever comes before or after it" {
   name = each("אלהי", "יהוה")
-  letters: List<Text> = [""] + rules_file.read(sample_rules).letters.keys()
+  letters: List<Text> = [""] + rules_of(sample_rules).letters.keys()
   for before in letters {
     for first in letters {
       forms = letters.map(second => "{before}{name}{first}{second}")

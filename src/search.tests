@@ -1,6 +1,5 @@
-import ./fixtures { small_rules, words_of }
+import ./fixtures { rules_of, small_rules, words_of }
 import ./model
-import ./rules_file
 
 // Shows a plan with / between its lines, > for an indent and - for a blank line. A narrowed line
 // with words begins with its width.
@@ -115,7 +114,7 @@ test "a tie goes the same way however the narrow widths are listed" {
 
 // Compares the search with the model, and says which way the case went.
 fn check_against_model(case: model.Case, most_columns: Int) -> Text {
-  rules = rules_file.read(case.rules_file())
+  rules = rules_of(case.rules_file())
   layouts = case.layouts()
   shortest = layouts.map(tried => tried.columns).min() else {
     expect planned(case.text_file(), rules, most_columns) fails NoPlan.stuck(_)
