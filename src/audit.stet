@@ -21,7 +21,7 @@ spec fn has_form(interval: Interval, form: Form, is_widened: Bool) -> Bool {
 
 spec fn had_room_for(rest_of_line: Int, form: Form, next: Word) -> Bool {
   match form {
-    :inside(size) => not next.is_head and rest_of_line >= size.least + width_of(next)
+    :inside(size) => not next.is_head() and rest_of_line >= size.least + width_of(next)
     :line_end(least) => rest_of_line >= least
     :indent(_) | :blank_lines(_) => true
   }
@@ -53,13 +53,13 @@ pub spec fn keeps_gap(above: [Row], first: WrittenWord, is_widened: Bool) -> Boo
 }
 
 spec fn may_open_later_column(first: Word, rules: Rules) -> Bool {
-  rules.opening_letter is none or first.is_head or first.has_opening_letter
+  rules.opening_letter is none or first.is_head() or first.has_opening_letter
 }
 
 pub spec fn keeps_openings(row: Row, number: Int, rules: Rules) -> Bool {
   is_top = number % rules.column.lines == 0
   words = row.line.words
-  (every at, written in words { not written.word.is_head or (is_top and at == 0) })
+  (every at, written in words { not written.word.is_head() or (is_top and at == 0) })
     and if is_top {
       words.size > 0 and (number == 0 or may_open_later_column(words[0].word, rules))
     }

@@ -66,12 +66,19 @@ pub fn indent_at(word: Int, words: [Word]) -> GapSize? {
   if gap.forms.first_where(form => form is :indent(_)) is some(:indent(size)) { size } else { none }
 }
 
-// The form that a gap takes if `spare` is left of the line before it: the first that has room.
-fn form_for(gap: Gap, spare: Int, next: Word) -> Form? {
-  claim result == layout.first_with_room(gap, spare, next)
+// The gap's size inside the line, if `spare` is room enough for both it and the next word.
+fn size_inside(gap: Gap, spare: Int, next: Word) -> GapSize? {
+  claim layout.first_with_room(gap, spare, next)
+    == if result is some(size) { :inside(size) } else { form_at_end(gap, spare) }
 
+  some(:inside(size)) = gap.forms.first() else return none
+  if not next.is_head() and spare >= size.least + next.width() { size } else { none }
+}
+
+// The form that the gap takes if the line ends at it, with `spare` left: the first that has room.
+fn form_at_end(gap: Gap, spare: Int) -> Form? {
   gap.forms.first_where(form => match form {
-    :inside(size) => not next.is_head and spare >= size.least + next.width()
+    :inside(_) => false
     :line_end(width) => spare >= width
     :indent(_) | :blank_lines(_) => true
   })
@@ -124,25 +131,24 @@ pub fn lines_from(start: Start, width: Width, words: [Word], rules: Rules) -> Li
     word = words[at]
     spare -= word.width()
     allowance += word.allowance()
-    if spare < 0 or (word.is_head and at > start.word) { break }
+    if spare < 0 or (word.is_head() and at > start.word) { break }
 
     end = at + 1
     if end == words.size {
       found.push(Break { start, width, end, ending: :last, cost: least })
     } else if word.gap_after is some(gap) {
       next = words[end]
-      form = form_for(gap, spare, next) else break
-      :inside(size) = form else {
+      inside = size_inside(gap, spare, next)
+
+      // A gap ends the line if it can't be inside it. Before a waived head it may do either, since
+      // that word stands for both a head and an ordinary word.
+      may_end = inside is none or next.head is :waived
+      if may_end and form_at_end(gap, spare) is some(form) {
         cost = Cost { ..least, fallbacks: if form == gap.forms[0] { 0 } else { 1 } }
         found.push(Break { start, width, end, ending: :gap(form), cost })
-        break
       }
 
-      if next.is_waived_head and form_for(gap, spare, next.as_head()) is some(fallback) {
-        cost = Cost { ..least, fallbacks: 1 }
-        found.push(Break { start, width, end, ending: :gap(fallback), cost })
-      }
-
+      size = inside else break
       gap_growth += size.growth()
       spare -= size.least
     } else {

@@ -38,6 +38,14 @@ test "a gap takes the first form that there's room for" {
   expect choices("a \{s} bb", 5) == [(1, :gap(:indent(two_or_more)), Cost { fallbacks: 1 })]
 }
 
+test "before a waived head, a gap may either end the line or be inside it" {
+  rules = small_rules(5, 5, gaps)
+  var words = words_of("a \{s} \{head} b", rules)
+  words[1].head = :waived
+  expect lines_from(Start { word: 0 }, 500, words, rules).map(each => (each.ending, each.cost))
+    == [(:gap(:indent(two_or_more)), Cost { fallbacks: 1 }), (:last, Cost {})]
+}
+
 test "a gap inside a line makes up its width for free" {
   expect choices("a \{s} b aaaa", 7) == [(2, :flush, Cost {})]
   expect choices("a aaaa", 7, indent: two_or_more) == [(1, :flush, Cost {})]

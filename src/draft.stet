@@ -51,8 +51,10 @@ spec fn rank(rows: [Row], rules: Rules) -> (Int, Int, Int, Int) {
   )
 }
 
+// The gap before a waived head may fall back though it has room inside the line, which no draft may
+// do. So a refusal can search such words, but they're never written out.
 spec fn waives_no_head(words: [Word]) -> Bool {
-  every word in words { not word.is_waived_head }
+  every word in words { word.head is not :waived }
 }
 
 // Adds one line of the plan, and any blank lines after it.
@@ -176,8 +178,8 @@ pub fn make(words: [Word], rules: Rules) -> Draft {
   claim never panics except [
     prelude.Slice.sum,
     breaks.Cost.plus,
-    breaks.form_for,
     breaks.lines_from,
+    breaks.size_inside,
     search.Search.try_line,
     search.best_plan,
     sheets.capacity,

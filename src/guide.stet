@@ -30,7 +30,7 @@ fn gap_note(gap: Gap, is_used: fn(Form) -> Bool) -> Text {
 fn fixed_point_notes(row: Row) -> List<Text> {
   var notes = List<Text>()
   for at, written in row.line.words {
-    if written.word.is_head { notes.push("head") }
+    if written.word.is_head() { notes.push("head") }
     gap = written.word.gap_after else continue
     is_last = at == row.line.words.size - 1
     notes.push(gap_note(gap, form => if is_last {

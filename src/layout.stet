@@ -7,7 +7,7 @@ import ./rules { Count, Form, Gap, GapSize, Rules, Width }
 // Whether a gap could take this form, if `spare` is left of the line before it.
 pub spec fn has_room(form: Form, spare: Int, next: Word) -> Bool {
   match form {
-    :inside(size) => not next.is_head and spare >= size.least + width_of(next)
+    :inside(size) => not next.is_head() and spare >= size.least + width_of(next)
     :line_end(least) => spare >= least
     :indent(_) | :blank_lines(_) => true
   }
@@ -38,10 +38,10 @@ pub spec fn ending_before(end: Int, spare: Int, words: [Word]) -> Ending? {
 // Whether this is how the line would have to end if the waived head after it were kept.
 pub spec fn ends_for_waived_head(choice: Break, spare: Int, words: [Word]) -> Bool {
   0 < choice.end < words.size
-    and words[choice.end].is_waived_head
+    and words[choice.end].head is :waived
     and words[choice.end - 1].gap_after is some(gap)
     and choice.ending is :gap(form)
-    and form == first_with_room(gap, spare, words[choice.end].as_head())
+    and form == first_with_room(gap, spare, Word { ..words[choice.end], head: :required })
 }
 
 // An indent or blank lines need no room, so a gap that has one of them never strands a line. The
@@ -51,7 +51,7 @@ pub proof fn gap_leaves_a_way_on(end: Int, spare: Int, words: [Word]) {
   require words[end - 1].gap_after is some(gap)
     and any form in gap.forms { form is :indent(_) | :blank_lines(_) }
   claim ending_before(end, spare, words) is not none
-    or (spare > width_of(words[end]) and not words[end].is_head)
+    or (spare > width_of(words[end]) and not words[end].is_head())
 }
 
 // 1 if a line that has this ending and last word uses a fallback, and otherwise 0.
@@ -73,7 +73,7 @@ pub spec fn is_line(choice: Break, words: [Word], rules: Rules) -> Bool {
   spare = line.spare_room(held, indent, choice.width, rules)
   narrowing = rules.column.width - choice.width
   line.can_write(held, indent, choice.ending.tail(), choice.width, rules)
-    and (every at in choice.start.word + 1..choice.end { not words[at].is_head })
+    and (every at in choice.start.word + 1..choice.end { not words[at].is_head() })
     and (choice.ending == ending_before(choice.end, spare, words)
       or ends_for_waived_head(choice, spare, words))
     and choice.cost.narrowed
@@ -91,8 +91,8 @@ pub spec fn height(choice: Break) -> Int {
 
 // A head opens a column, and so may any word that has the custom's letter.
 pub spec fn may_start(word: Word, lines_above: Int, rules: Rules) -> Bool {
-  if lines_above % rules.column.lines != 0 { return not word.is_head }
-  rules.opening_letter is none or word.is_head or lines_above == 0 or word.has_opening_letter
+  if lines_above % rules.column.lines != 0 { return not word.is_head() }
+  rules.opening_letter is none or word.is_head() or lines_above == 0 or word.has_opening_letter
 }
 
 // The blank lines after this one are in the same column.

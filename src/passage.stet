@@ -4,18 +4,21 @@ import ./names { Spelling }
 import ./rules { Gap, Letter, Rules }
 import ./source { Mistake }
 
+// Whether a word has to open a column.
+//
+// A text's own heads are all `required`. Only a refusal waives one, to see whether it's at fault.
+// The word then needn't open a column, but a gap before it may still fall back as if it did.
+pub type Head = no | required | waived
+
 pub data Word {
   letters: List<Letter>,
   source_line: Int,          // where it is in the text file
   has_opening_letter: Bool,  // It begins with the custom's letter, however that's typed.
-  is_head: Bool = false,
+  head: Head = :no,
   gap_after: Gap? = none,
-  // A refusal waives a head to see whether it's at fault. The word then needn't open a column, but
-  // a gap before it may still fall back as if it did.
-  is_waived_head: Bool = false,
 } where letters.size > 0
 
-pub fn Word.as_head(self) -> Word { Word { ..self, is_head: true } }
+pub fn Word.is_head(self) -> Bool { @head is :required }
 
 pub fn Word.text(self) -> Text { @letters.map(letter => letter.text).join("") }
 
@@ -116,7 +119,7 @@ spec fn head_marker(is_head: Bool) -> [[u8]] {
 // How a word stands in the text file, with the markers for its head and its gap.
 spec fn tokens_of(word: Word) -> [[u8]] {
   gap: [[u8]] = if word.gap_after is some(gap) { ["\{{gap.name}}".bytes] } else { [] }
-  head_marker(word.is_head) + [spelling(word.letters)] + gap
+  head_marker(word.is_head()) + [spelling(word.letters)] + gap
 }
 
 spec fn tokens_on(line: source.Line) -> [[u8]] { line.words.map(token => token.bytes) }
@@ -125,7 +128,7 @@ spec fn is_as_ruled(word: Word, rules: Rules) -> Bool {
   letters = spelling(word.letters)
   is_marker = letters.starts_with("\{") and letters.ends_with("}")
   not is_marker
-    and not word.is_waived_head
+    and word.head is not :waived
     and is_measured(word.letters, rules)
     and word.has_opening_letter == begins_with_opening_letter(word.letters, rules)
     and if word.gap_after is some(gap) {
@@ -144,7 +147,7 @@ proof fn gap_adds_its_marker(earlier: [Word], words: [Word], token: Str) {
     and was.gap_after is none
     and words.last() is some(now)
     and now.letters == was.letters
-    and now.is_head == was.is_head
+    and now.head == was.head
     and now.gap_after is some(gap)
     and token.bytes == "\{{gap.name}}".bytes
   require words[..words.size - 1] == earlier[..earlier.size - 1]
@@ -181,7 +184,8 @@ pub fn read(file: Str, rules: Rules) -> List<Word> {
         seen = names.spell(token)
         letters = measure(token, seen, line.number, rules)
         has_opening_letter = opening is some(letter) and seen.starts_with(letter)
-        words.push(Word { letters, source_line: line.number, has_opening_letter, is_head })
+        head: Head = if is_head { :required } else { :no }
+        words.push(Word { letters, source_line: line.number, has_opening_letter, head })
         prove words.flat_map(word => tokens_of(word))
           == earlier.flat_map(word => tokens_of(word)) + head_marker(is_head) + [token.bytes]
         is_head = false

@@ -10,7 +10,7 @@ test "reads words, gaps and heads" {
   words = read("# a comment\nab aW \{s}\n\n\{head} b a", reading_rules())
   expect words.map(word => word.text()) == ["ab", "aW", "b", "a"]
   expect words.map(word => word.source_line) == [2, 2, 4, 4]
-  expect words.map(word => word.is_head) == [false, false, true, false]
+  expect words.map(word => word.is_head()) == [false, false, true, false]
   expect words.map(word => word.gap_after?.name else "") == ["", "s", "", ""]
   expect words[1].width() == 200 and words[1].allowance() == 300
 }
@@ -77,6 +77,6 @@ test "the words that are read are the words of the file" (
   }
 
   words = read(file, reading_rules())
-  expect words.map(word => (word.text(), word.is_head)) == expected
+  expect words.map(word => (word.text(), word.is_head())) == expected
   for index, (_, has_gap, _, _) in rest { expect (words[index].gap_after is not none) == has_gap }
 }

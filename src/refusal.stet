@@ -32,13 +32,12 @@ fn dead_end(words: [Word], rules: Rules) -> DeadEnd? {
   none
 }
 
-// Just unmarking a head could lose a layout, since it lets the gap before it fall back. Waiving it
+// Just dropping a head could lose a layout, since it lets the gap before it fall back. Waiving it
 // keeps every layout that there is with the head, and every one that there is without it.
 fn waive_heads_from(first: Int, words: [Word]) -> List<Word> {
   var eased = copy words
   for at in first..eased.size {
-    eased[at].is_waived_head = words[at].is_head
-    eased[at].is_head = false
+    if words[at].is_head() { eased[at].head = :waived }
   }
 
   eased
@@ -93,7 +92,7 @@ fn blame_line(stuck: DeadEnd, words: [Word], rules: Rules) -> Refusal {
 fn blame_head(words: [Word], rules: Rules) -> Int {
   var heads = List<Int>()
   for at, word in words {
-    if word.is_head { heads.push(at) }
+    if word.is_head() { heads.push(at) }
   }
 
   heads[heads.partition_point(at => has_layout(waive_heads_from(at + 1, words), rules))]

@@ -38,7 +38,7 @@ fn may_reach(at: Size, lines_above: Int, words: [Word], rules: Rules) -> Bool {
 
   opens_column = lines_above % rules.column.lines == 0
   word = words.get(at) else return opens_column or not rules.must_end_on_last_line
-  if word.is_head { return opens_column }
+  if word.is_head() { return opens_column }
   rules.opening_letter is none or not opens_column or lines_above == 0 or word.has_opening_letter
 }
 

@@ -21,7 +21,7 @@ spec fn is_running(
     and allowance == done.sum(word => allowance_of(word))
     and gap_growth == line.indent_growth(start.indent) + done.sum(word => line.growth_after(word))
     and (every word in done { line.least_blank(word, rules) > 0 })
-    and every before in start.word + 1..at { not words[before].is_head }
+    and every before in start.word + 1..at { not words[before].is_head() }
 }
 
 // A line can only go past the word at `at` if that fits, along with the next word and its blank.
