@@ -22,6 +22,12 @@ pub type WrittenWord {
 
 pub data Line { words: List<WrittenWord>, blank_after: Int }
 
+// The blank before a word, until the line's spare room is divided. It may gain up to `growth`.
+type Blank { least: Length, growth: Length }
+
+// What the blank at a line's end, its gaps and its letters each take of its spare room.
+type Portions { tail: Length, gaps: Length, letters: Length }
+
 pub fn Line.widening(self) -> Int { @words.sum(written => written.widening.sum()) }
 
 pub fn Line.picked_count(self) -> Int {
@@ -222,11 +228,91 @@ fn size_after(word: Word, rules: Rules) -> GapSize? {
   if gap.forms.first() is some(:inside(size)) { size } else { none }
 }
 
+// The blank before each word, or none if two of them can't share a line.
+fn blanks_before(words: [Word], indent: GapSize?, rules: Rules) -> List<Blank>? {
+  claim (result is not none) == every word in all_but_last(words) { least_blank(word, rules) > 0 }
+  claim if result is some(blanks) { are_blanks_of(blanks, words, indent, rules) }
+
+  var blanks = List<Blank>()
+  for at in 0..words.size {
+    invariant every word in all_but_last(words[..at]) { least_blank(word, rules) > 0 }
+    invariant are_blanks_of(blanks, words[..at], indent, rules)
+
+    size = if at == 0 { indent } else { some(try size_after(words[at - 1], rules)) }
+    blanks.push(Blank { least: size?.least else 0, growth: size?.growth() else 0 })
+  }
+
+  blanks
+}
+
+// What's left of the width with each blank at its least size, or none if the words don't fit.
+fn room_left(words: [Word], blanks: [Blank], least_tail: Length, width: Width) -> Length? {
+  least_width: i128 =
+    blanks.sum(blank => blank.least) + words.sum(word => word.width()) + least_tail
+  Length.of(width - least_width)
+}
+
+// A tail takes all the spare room. Otherwise the gaps take what they can, and the letters the rest.
+fn divide(spare: Length, has_tail: Bool, blanks: [Blank]) -> Portions {
+  if has_tail { return Portions { tail: spare, gaps: 0, letters: 0 } }
+  gaps = min(spare, blanks.sum(blank => blank.growth))
+  Portions { tail: 0, gaps, letters: spare - gaps }
+}
+
+// How wide each blank is once they've shared `extra`.
+fn grow(blanks: [Blank], extra: Length) -> List<Int> {
+  proved require extra <= blanks.sum(blank => blank.growth)
+  claim result.size == blanks.size and result.sum() == blanks.sum(blank => blank.least) + extra
+  claim every at, blank in blanks { blank.least <= result[at] <= blank.least + blank.growth }
+  claim if extra == blanks.sum(blank => blank.growth) {
+    every at, blank in blanks { result[at] == blank.least + blank.growth }
+  }
+
+  extras = share_equally(extra, blanks.map(blank => Int(blank.growth)))
+  var widths = List<Int>()
+  for at, blank in blanks {
+    invariant widths.sum() == blanks[..at].sum(each => each.least) + extras[..at].sum()
+
+    widths.push(blank.least + extras[at])
+  }
+
+  widths
+}
+
+// Puts each word after its blank, and shares `widening` among the picked letters.
+fn write_words(
+  words: [Word],
+  blanks: [Int],
+  widening: Length,
+  widen_by: Width?,
+) -> List<WrittenWord> {
+  proved require blanks.size == words.size and widening <= words.sum(word => allowance_of(word))
+  claim result.map(each => each.word) == words and result.map(each => each.blank_before) == blanks
+  claim result.sum(each => each.widening.sum()) == widening
+  claim result.sum(each => measured_word(each))
+    == blanks.sum() + words.sum(word => width_of(word)) + widening
+  claim picking.is_right_pick(result.map(each => each.first_picked), words, widening, widen_by)
+
+  firsts = picking.first_picked(words, widening, widen_by)
+  extras = share_among_words(widening, firsts, words)
+  var written = List<WrittenWord>()
+  for at, word in words {
+    invariant written.map(each => each.blank_before) == blanks[..at]
+    invariant written.map(each => each.first_picked) == firsts[..at]
+    invariant written.sum(each => each.widening.sum()) == extras[..at].sum()
+    invariant written.sum(each => measured_word(each))
+      == blanks[..at].sum() + words[..at].sum(each => width_of(each)) + extras[..at].sum()
+
+    written.push(widen(word, blanks[at], firsts[at], extras[at]))
+  }
+
+  written
+}
+
 // Writes the words across a column of this width, or returns none if they can't be made to fit it.
 //
 // The line begins with a gap if it has an `indent`. If it has a `tail`, it ends with a blank of at
-// least that, which takes all the spare room. Otherwise the gaps take what they can, and the
-// picked letters the rest.
+// least that. Otherwise it has to reach the edge.
 pub fn write(words: [Word], indent: GapSize?, tail: Length?, width: Width, rules: Rules) -> Line? {
   claim if words.size > 0 {
     (result is not none) == can_write(words, indent, tail, width, rules)
@@ -251,72 +337,16 @@ pub fn write(words: [Word], indent: GapSize?, tail: Length?, width: Width, rules
     }
   }
 
-  var blanks = List<Int>(), growths = List<Int>()
-  for at in 0..words.size {
-    invariant blanks.size == at and growths.size == at
-    invariant every growth in growths { growth >= 0 }
-    invariant if at > 0 {
-      blanks[0] == least_indent(indent) and growths[0] == indent_growth(indent)
-    }
+  blanks = try blanks_before(words, indent, rules)
+  spare = try room_left(words, blanks, tail else 0, width)
+  portions = divide(spare, tail is not none, blanks)
+  if portions.letters > words.sum(word => word.allowance()) { return none }
 
-    invariant if at > 0 {
-      blanks.sum() == least_indent(indent) + words[..at - 1].sum(word => least_blank(word, rules))
-        and growths.sum() == indent_growth(indent) + words[..at - 1].sum(word => growth_after(word))
-        and (every word in words[..at - 1] { least_blank(word, rules) > 0 })
-    }
-
-    invariant every done in 1..at {
-      blanks[done] == least_blank(words[done - 1], rules)
-        and growths[done] == growth_after(words[done - 1])
-    }
-
-    size = if at == 0 { indent } else { some(try size_after(words[at - 1], rules)) }
-    blanks.push(size?.least else 0)
-    growths.push(size?.growth() else 0)
-  }
-
-  least_width = blanks.sum() + words.sum(word => word.width()) + (tail else 0)
-  prove if words.size > 0 {
-    width - least_width == spare_room(words, indent, width, rules) - (tail else 0)
-  }
-
-  spare = try Length.of(width - least_width)
-  for_tail = if tail is none { 0 } else { spare }
-  for_gaps = min(spare - for_tail, growths.sum())
-  for_letters = spare - for_tail - for_gaps
-  allowances = words.map(word => word.allowance())
-  prove allowances.sum() == words.sum(word => allowance_of(word))
-  prove if words.size > 0 {
-    for_letters == widening_needed(words, indent, tail, width, rules)
-  }
-
-  if for_letters > allowances.sum() { return none }
-
-  gap_extras = share_equally(for_gaps, growths)
+  grown = grow(blanks, portions.gaps)
   prove every at in 1..words.size {
-    is_right_blank(blanks[at] + gap_extras[at], words[at - 1], for_letters > 0, rules)
+    is_right_blank(grown[at], words[at - 1], portions.letters > 0, rules)
   }
 
-  firsts = picking.first_picked(words, for_letters, rules.widen_by)
-  word_extras = share_among_words(for_letters, firsts, words)
-  var written = List<WrittenWord>()
-  for at, word in words {
-    invariant every done, each in written { each.blank_before == blanks[done] + gap_extras[done] }
-    invariant written.map(each => each.first_picked) == firsts[..at]
-    invariant written.sum(each => each.widening.sum()) == word_extras[..at].sum()
-    invariant written.sum(each => measured_word(each))
-      == blanks[..at].sum()
-        + gap_extras[..at].sum()
-        + words[..at].sum(each => width_of(each))
-        + word_extras[..at].sum()
-
-    written.push(widen(word, blanks[at] + gap_extras[at], firsts[at], word_extras[at]))
-  }
-
-  prove written.sum(each => each.widening.sum()) == for_letters
-  prove every at in 1..written.size {
-    is_right_blank(written[at].blank_before, written[at - 1].word, for_letters > 0, rules)
-  }
-
-  Line { words: written, blank_after: (tail else 0) + for_tail }
+  written = write_words(words, grown, portions.letters, rules.widen_by)
+  Line { words: written, blank_after: (tail else 0) + portions.tail }
 }

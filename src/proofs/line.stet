@@ -27,3 +27,19 @@ proof fn fills_to_level(level: Int, limits: [Int]) {
 
   if limits.size > 0 { fills_to_level(level, limits[..limits.size - 1]) }
 }
+
+// The first blank is the indent, and each other is the one after the word before.
+spec fn are_blanks_of(blanks: [Blank], words: [Word], indent: GapSize?, rules: Rules) -> Bool {
+  if blanks.size != words.size { return false }
+  first = blanks.first() else return true
+  first.least == least_indent(indent)
+    and first.growth == indent_growth(indent)
+    and (every at in 1..blanks.size {
+      blanks[at].least == least_blank(words[at - 1], rules)
+        and blanks[at].growth == growth_after(words[at - 1])
+    })
+    and blanks.sum(blank => blank.least)
+      == first.least + all_but_last(words).sum(word => least_blank(word, rules))
+    and blanks.sum(blank => blank.growth)
+      == first.growth + all_but_last(words).sum(word => growth_after(word))
+}
