@@ -309,6 +309,14 @@ fn write_words(
   written
 }
 
+// Whether the words fit on a line of this width, if it has no indent and may end short.
+pub fn fits(words: [Word], width: Width, rules: Rules) -> Bool {
+  claim result == can_write(words, none, 0, width, rules)
+
+  blanks = blanks_before(words, none, rules) else return false
+  room_left(words, blanks, 0, width) is not none
+}
+
 // Writes the words across a column of this width, or returns none if they can't be made to fit it.
 //
 // The line begins with a gap if it has an `indent`. If it has a `tail`, it ends with a blank of at

@@ -50,7 +50,7 @@ fn has_layout(words: [Word], rules: Rules) -> Bool { dead_end(words, rules) is n
 fn first_unwritable(furthest: Int, words: [Word], rules: Rules) -> Int {
   var within_reach = List<Int>()
   for at in furthest..words.size {
-    if line.write(words[furthest..at + 1], none, 0, rules.column.width, rules) is none { break }
+    if not line.fits(words[furthest..at + 1], rules.column.width, rules) { break }
     within_reach.push(at)
   }
 
@@ -104,8 +104,7 @@ pub fn diagnose(no_plan: NoPlan, words: [Word], rules: Rules) -> Refusal {
     return :too_wide(at)
   }
 
-  // Which letters are widened has no bearing on a refusal.
-  any_step = Rules { ..rules, column: Column { ..rules.column, width_step: none }, widen_by: none }
+  any_step = Rules { ..rules, column: Column { ..rules.column, width_step: none } }
   free_ending = Rules { ..any_step, must_end_on_last_line: false }
   no_customs = Rules { ..free_ending, opening_letter: none }
   headless = waive_heads_from(0, words)
