@@ -4,7 +4,7 @@ import ./draft { Draft, Row }
 import ./length
 import ./line { Line }
 import ./rules { Form, Gap, Rules, Width }
-import ./sheets
+import ./sheets { Sheet }
 
 const key = """
   Lengths are in millimeters, and [9.00] is a blank of that width. "widen" is what a line's
@@ -90,20 +90,31 @@ fn letter_details(line: Line) -> Text {
   text
 }
 
-fn column_text(rows: [Row], rules: Rules, shows_letters: Bool) -> Text {
+// What the table says beside a line.
+type Entry { widen: Text, share: Text, notes: List<Text> }
+
+// `least` and `most` are the looseness of the tightest and loosest lines in the row's column.
+fn entry_for(row: Row, least: Int?, most: Int?, rules: Rules) -> Entry {
+  var notes = fixed_point_notes(row)
+  widening = looseness(row) else return Entry { widen: "", share: "", notes }
+  if widening > 0 and rules.widen_by is not none { notes.push("last {row.line.picked_count()}") }
+  if least != most and widening == least { notes.push("tightest") }
+  if least != most and widening == most { notes.push("loosest") }
+  share = if widening > 0 { percent(widening, row.line.picked_allowance()) } else { "" }
+  Entry { widen: length.show(widening), share, notes }
+}
+
+fn column_entries(rows: [Row], rules: Rules) -> List<Entry> {
   widenings = rows.filter_map(row => looseness(row))
   least = widenings.min()
   most = widenings.max()
+  rows.map(row => entry_for(row, least, most, rules))
+}
+
+fn column_text(rows: [Row], rules: Rules, shows_letters: Bool) -> Text {
   var cells: List<List<Text>> = [["line", "widen", "share", "notes", "|"]]
-  for at, row in rows {
-    widening = row.line.widening()
-    var notes = fixed_point_notes(row)
-    if widening > 0 and rules.widen_by is not none { notes.push("last {row.line.picked_count()}") }
-    if least != most and looseness(row) == least { notes.push("tightest") }
-    if least != most and looseness(row) == most { notes.push("loosest") }
-    amount = if widening > 0 or looseness(row) == 0 { length.show(widening) } else { "" }
-    share = if widening > 0 { percent(widening, row.line.picked_allowance()) } else { "" }
-    cells.push(["{at + 1}", amount, share, notes.join(", "), "|"])
+  for at, entry in column_entries(rows, rules) {
+    cells.push(["{at + 1}", entry.widen, entry.share, entry.notes.join(", "), "|"])
   }
 
   // The text is added afterward, since the table would drop its direction marks.
@@ -157,26 +168,28 @@ fn column_heading(number: Int, width: Width, rules: Rules) -> Text {
   "Column {number}{narrowing}"
 }
 
+// `widths` are those of the sheet's own columns.
+fn sheet_heading(number: Int, sheet: Sheet, widths: [Width], rules: Rules) -> Text {
+  width = length.show(rules.parchment.sheets[sheet.index])
+  spare = length.show(sheet.spare_width(widths, rules))
+  "Sheet {number} is number {sheet.index + 1} in your list, {width} wide. "
+    + "It has {sheet.columns.with_noun("column", "columns")}, with {spare} to spare."
+}
+
 pub fn text(draft: Draft, rules: Rules, shows_letters: Bool = false) -> Text {
   lines = rules.column.lines
   widths = draft.rows.chunks(lines).map(rows => rows[0].width)
-  var guide = summary(draft, widths, rules), column = 0
+  var guide = summary(draft, widths, rules), first = 0
   for at, sheet in draft.sheets {
-    width = rules.parchment.sheets[sheet.index]
-    saved = widths[column..column + sheet.columns].sum(each => rules.column.width - each)
-    spare = width - sheets.width_for(sheet.columns, rules) + saved
-    guide.add(
-      "\nSheet {at + 1} is number {sheet.index + 1} in your list, {length.show(width)} wide. "
-    )
-    guide.add(
-      "It has {sheet.columns.with_noun("column", "columns")}, with {length.show(spare)} to spare.\n"
-    )
-    for _ in 0..sheet.columns {
+    end = first + sheet.columns
+    guide.add("\n{sheet_heading(at + 1, sheet, widths[first..end], rules)}\n")
+    for column in first..end {
       rows = draft.rows[column * lines..].first_items(lines)
       heading = column_heading(column + 1, widths[column], rules)
-      column += 1
       guide.add("\n{heading}\n{column_text(rows, rules, shows_letters)}")
     }
+
+    first = end
   }
 
   guide

@@ -6,10 +6,20 @@ import ./rules { Rules, Width }
 // `index` is the sheet's place among those that the rules list.
 pub data Sheet { index: Size, columns: Int }
 
-// The width that some columns take on a sheet, with their gutters and the sheet's margins. Sheets
-// are cut for the usual width, so a narrowed column is given as much room as any other.
-pub fn width_for(columns: Int, rules: Rules) -> Int {
-  columns * rules.column.width + (columns - 1) * rules.parchment.gutter + 2 * rules.parchment.margin
+// The width of the gutters between this many columns, and of their sheet's two margins.
+fn blank_width(columns: Int, rules: Rules) -> Int {
+  (columns - 1) * rules.parchment.gutter + 2 * rules.parchment.margin
+}
+
+// The width that some columns need on a sheet. Sheets are cut for the usual width, so a narrowed
+// column is given as much room as any other.
+fn width_for(columns: Int, rules: Rules) -> Int {
+  columns * rules.column.width + blank_width(columns, rules)
+}
+
+// What's left of the sheet once its columns are ruled at these widths.
+pub fn Sheet.spare_width(self, widths: [Width], rules: Rules) -> Int {
+  rules.parchment.sheets[@index] - widths.sum(width => Int(width)) - blank_width(@columns, rules)
 }
 
 // The most columns that a sheet of this width may hold.
