@@ -84,7 +84,7 @@ pub data Rules {
   unstretched: List<Text>,  // Nothing is widened in a word that contains one of these.
   widen_by: Width?,  // about how much to add to one letter, if only a line's last few are to widen
   gaps: Map<Text, Gap>,
-  opening_letter: Text?,  // Each column after the first begins with this, or with a marked word.
+  opening_letter: Text?,  // Each column after the first begins with this, or with a head.
   must_end_on_last_line: Bool,
   parchment: Parchment,
 }

@@ -1,4 +1,7 @@
 // Groups the columns onto the scribe's sheets of parchment.
+//
+// A sheet is large if it has room for the fewest columns allowed. Any other is small, and can only
+// be the scroll's last.
 part proofs/sheets
 
 import ./rules { Rules, Width }
@@ -33,8 +36,7 @@ fn room(width: Width, rules: Rules) -> Int {
   min(usable / (rules.column.width + rules.parchment.gutter), rules.parchment.most_columns)
 }
 
-// The most columns that all the parchment can hold. Only the scroll's last sheet may have fewer
-// than the usual number, so just one of the narrow sheets counts.
+// The most columns that all the parchment can hold. Just one of the small sheets counts.
 pub fn capacity(rules: Rules) -> Int {
   claim result >= 0
 
@@ -51,14 +53,18 @@ spec fn can_hold(index: Int, columns: Int, rules: Rules) -> Bool {
 
 spec fn fits(sheet: Sheet, rules: Rules) -> Bool { can_hold(sheet.index, sheet.columns, rules) }
 
+spec fn uses_none_twice(used: [Sheet]) -> Bool {
+  every a in 0..used.size {
+    every b in 0..a { used[a].index != used[b].index }
+  }
+}
+
 // The sheets hold all the columns, only the last has too few, and none is used twice.
 pub spec fn is_grouping(used: [Sheet], columns: Int, rules: Rules) -> Bool {
   used.sum(sheet => sheet.columns) == columns
     and (every sheet in used { fits(sheet, rules) })
     and (every at in 0..used.size - 1 { used[at].columns >= rules.parchment.fewest_columns })
-    and (every a in 0..used.size {
-      every b in 0..a { used[a].index != used[b].index }
-    })
+    and uses_none_twice(used)
 }
 
 // Whether this sheet could come next, with `left` columns to go: as the last, or as any other.
@@ -99,18 +105,16 @@ pub fn group(columns: Size, rules: Rules) -> List<Sheet>? {
   for index in 0..rooms.size {
     invariant left >= 0 and used.sum(sheet => sheet.columns) + left == columns
     invariant every sheet in used { fits(sheet, rules) and sheet.columns >= fewest }
-    invariant every a in 0..used.size {
-      every b in 0..a { used[a].index != used[b].index }
-    }
-
+    invariant uses_none_twice(used)
     invariant is_in_order(used, columns, rules) and are_rooms_left(rooms, used, rules)
 
-    // So far, just the sheets that are too narrow for the fewest columns have been passed over.
+    // So far, just the small sheets have been passed over.
     invariant every at, each in rooms {
       (at >= index or each < fewest) and (all_rooms[at] >= fewest or each == all_rooms[at])
     }
 
-    invariant left == 0 or columns - left + wide_total(rooms, rules) == wide_total(all_rooms, rules)
+    invariant left == 0
+      or columns - left + large_total(rooms, rules) == large_total(all_rooms, rules)
 
     if left < fewest { break }
     if rooms[index] < fewest { continue }
@@ -148,18 +152,16 @@ pub proof fn no_grouping_holds_more(used: [Sheet], columns: Int, rules: Rules) {
     fits_in_room(sheet, rules)
   }
 
-  prove rooms.filter(each => each >= fewest).sum()
-    == rooms.sum(each => if each >= fewest { each } else { 0 })
-  wide = rooms.map(each => if each >= fewest { each } else { 0 })
+  capacity_is_large_and_small(rooms, rules)
   if used.size > 0 {
     last = used[used.size - 1]
     if rooms[last.index] >= fewest {
-      holds_no_more(used, wide)
+      holds_no_more(used, rooms, rules)
     } else {
-      holds_no_more(used[..used.size - 1], wide)
-      prove columns <= wide.sum() + last.columns
+      holds_no_more(used[..used.size - 1], rooms, rules)
+      prove columns <= large_total(rooms, rules) + last.columns
       prove rooms.filter(each => each < fewest).has(rooms[last.index])
-      prove (rooms.filter(each => each < fewest).max() else 0) >= rooms[last.index]
+      prove most_on_small(rooms, rules) >= rooms[last.index]
     }
   }
 }

@@ -16,7 +16,7 @@ test "sheets are filled in order, and the last may have fewer columns" {
   expect grouped(5, [900, 900]) == [(0, 4), (1, 1)]
 }
 
-test "a narrow sheet can only be the last" {
+test "a small sheet can only be the last" {
   expect grouped(2, [25, 36]) == [(0, 2)]
   expect grouped(3, [25, 36]) == [(1, 3)]
   expect grouped(5, [25, 36, 900]) == [(1, 3), (0, 2)]

@@ -5,22 +5,37 @@ proof fn fits_in_room(sheet: Sheet, rules: Rules) {
   claim sheet.columns <= room(rules.parchment.sheets[sheet.index], rules)
 }
 
-// Different sheets, each within its own limit, hold no more than all the limits together.
-proof fn holds_no_more(used: [Sheet], limits: [Int]) {
-  require every limit in limits { limit >= 0 }
+// The columns that the large sheets have room for together.
+spec fn large_total(rooms: [Int], rules: Rules) -> Int {
+  rooms.sum(each => if each >= rules.parchment.fewest_columns { each } else { 0 })
+}
+
+// The most columns that one of the small sheets has room for.
+spec fn most_on_small(rooms: [Int], rules: Rules) -> Int {
+  rooms.filter(each => each < rules.parchment.fewest_columns).max() else 0
+}
+
+proof fn capacity_is_large_and_small(rooms: [Int], rules: Rules) {
+  require rooms == rules.parchment.sheets.map(width => room(width, rules))
+  claim capacity(rules) == large_total(rooms, rules) + most_on_small(rooms, rules)
+
+  prove rooms.filter(each => each >= rules.parchment.fewest_columns).sum()
+    == large_total(rooms, rules)
+}
+
+// Different large sheets, each within its own room, hold no more than all of them together.
+proof fn holds_no_more(used: [Sheet], rooms: [Int], rules: Rules) {
+  require uses_none_twice(used)
   require every sheet in used {
-    sheet.index < limits.size and sheet.columns <= limits[sheet.index]
+    sheet.index < rooms.size
+      and rooms[sheet.index] >= max(sheet.columns, rules.parchment.fewest_columns)
   }
 
-  require every a in 0..used.size {
-    every b in 0..a { used[a].index != used[b].index }
-  }
-
-  claim used.sum(sheet => sheet.columns) <= limits.sum()
+  claim used.sum(sheet => sheet.columns) <= large_total(rooms, rules)
   decreases used.size
 
   if used.last() is some(last) {
-    holds_no_more(used[..used.size - 1], limits.with_item_at(last.index, 0))
+    holds_no_more(used[..used.size - 1], rooms.with_item_at(last.index, 0), rules)
   }
 }
 
@@ -49,11 +64,6 @@ proof fn comes_next(sheet: Sheet, used: [Sheet], rooms: [Int], columns: Int, rul
   }
 }
 
-// What there's room for on the sheets that hold the fewest columns allowed.
-spec fn wide_total(rooms: [Int], rules: Rules) -> Int {
-  rooms.sum(each => if each >= rules.parchment.fewest_columns { each } else { 0 })
-}
-
 proof fn none_holds_the_rest(left: Int, rooms: [Int], all_rooms: [Int], rules: Rules) {
   spec fewest = rules.parchment.fewest_columns
 
@@ -63,8 +73,8 @@ proof fn none_holds_the_rest(left: Int, rooms: [Int], all_rooms: [Int], rules: R
     each < min(left, fewest) and (all_rooms[at] >= fewest or each == all_rooms[at])
   }
 
-  claim wide_total(rooms, rules) == 0 and capacity(rules) < wide_total(all_rooms, rules) + left
+  claim large_total(rooms, rules) == 0 and capacity(rules) < large_total(all_rooms, rules) + left
 
-  prove all_rooms.filter(each => each >= fewest).sum() == wide_total(all_rooms, rules)
+  capacity_is_large_and_small(all_rooms, rules)
   prove every each in all_rooms.filter(each => each < fewest) { each < left }
 }
