@@ -42,5 +42,5 @@
 - A gap at the very start or end of the text, or two in a row, is a mistake in the file.
 - A comment stops at any kind of line ending, including a lone CR and Unicode's line and paragraph separators.
 - A letter with a mark on it, such as a dotted letter, is measured as a letter of its own. `#` and `{` can't be letters, even with a mark.
-- A mark that's in an `unstretched` name, or on the letter of `columns-begin-with`, has to be in the word too. If that letter is a ligature, the word has to begin with both that it joins. Capitals differ from small letters, and Æ and Œ each join two capitals.
+- If the letter of `columns-begin-with` is a ligature, a word has to begin with both that it joins. There and in an `unstretched` name, capitals differ from small letters, and Æ and Œ each join two capitals.
 - A length can be up to 100 m, and a count in the rules file up to 1,000. These limits keep the arithmetic in range, but not the memory: a column 100 m wide can take many gigabytes.

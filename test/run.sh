@@ -1,5 +1,5 @@
 #!/bin/sh
-# Runs README.md's example, and checks each exit code of the built program, $PROGRAM.
+# Runs README.md's examples, and checks each exit code of the built program, $PROGRAM.
 set -eu
 
 project=$(cd "$(dirname "$0")/.." && pwd)
@@ -26,6 +26,11 @@ expect_exit 0 rules.txt genesis.txt
 sed -n '/^ *[0-9]/s/.*| //p' out | sed 's/\[[0-9.]*\]//g' | tr -s ' ' '\n' | grep . > drafted
 grep -v '^[#{]' genesis.txt | tr ' ' '\n' | diff - drafted
 sed -n '/^Draft for review/,/^```/p' "$project/README.md" | sed '$d' | diff - out
+
+# README.md shows its refusal as it's printed too.
+(cat rules.txt; echo end-on-last-line) > ending.txt
+expect_exit 1 ending.txt genesis.txt
+grep '^scribe: no draft' "$project/README.md" | diff - err
 
 sed 's/^gap פ line-end 30/gap פ line-end 130/; /^gap פ blank-lines/d' rules.txt > strict.txt
 expect_exit 1 strict.txt genesis.txt
