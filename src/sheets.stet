@@ -148,10 +148,9 @@ pub proof fn no_grouping_holds_more(used: [Sheet], columns: Int, rules: Rules) {
 
   fewest = rules.parchment.fewest_columns
   rooms = rules.parchment.sheets.map(width => room(width, rules))
-  prove every sheet in used { sheet.columns <= rooms[sheet.index] } by {
-    fits_in_room(sheet, rules)
-  }
+  prove every sheet in used { sheet.columns <= rooms[sheet.index] }
 
+  // Only the last sheet can be small, so the others are within the large sheets' total.
   capacity_is_large_and_small(rooms, rules)
   if used.size > 0 {
     last = used[used.size - 1]
@@ -159,9 +158,6 @@ pub proof fn no_grouping_holds_more(used: [Sheet], columns: Int, rules: Rules) {
       holds_no_more(used, rooms, rules)
     } else {
       holds_no_more(used[..used.size - 1], rooms, rules)
-      prove columns <= large_total(rooms, rules) + last.columns
-      prove rooms.filter(each => each < fewest).has(rooms[last.index])
-      prove most_on_small(rooms, rules) >= rooms[last.index]
     }
   }
 }

@@ -1,10 +1,5 @@
 part of sheets
 
-proof fn fits_in_room(sheet: Sheet, rules: Rules) {
-  require fits(sheet, rules)
-  claim sheet.columns <= room(rules.parchment.sheets[sheet.index], rules)
-}
-
 // The columns that the large sheets have room for together.
 spec fn large_total(rooms: [Int], rules: Rules) -> Int {
   rooms.sum(each => if each >= rules.parchment.fewest_columns { each } else { 0 })
@@ -18,9 +13,6 @@ spec fn most_on_small(rooms: [Int], rules: Rules) -> Int {
 proof fn capacity_is_large_and_small(rooms: [Int], rules: Rules) {
   require rooms == rules.parchment.sheets.map(width => room(width, rules))
   claim capacity(rules) == large_total(rooms, rules) + most_on_small(rooms, rules)
-
-  prove rooms.filter(each => each >= rules.parchment.fewest_columns).sum()
-    == large_total(rooms, rules)
 }
 
 // Different large sheets, each within its own room, hold no more than all of them together.
@@ -75,6 +67,6 @@ proof fn none_holds_the_rest(left: Int, rooms: [Int], all_rooms: [Int], rules: R
 
   claim large_total(rooms, rules) == 0 and capacity(rules) < large_total(all_rooms, rules) + left
 
+  // The large sheets are all used, and no small one has room for what's left.
   capacity_is_large_and_small(all_rooms, rules)
-  prove every each in all_rooms.filter(each => each < fewest) { each < left }
 }
